@@ -1,0 +1,20 @@
+# Notes
+
+## Open questions about the spec
+- **What is a "projection"?** It could be the ellipsoid's shadow on a subspace, or a point's
+  projection onto the ellipsoid. The package offers both.
+- **How flat is "flat"?** Points on a tilted plane are almost never exactly on it in floating point.
+  A direction counts as flat when rounding could explain the spread along it. So data that's over
+  about 1e14 times as long as it's wide is flat, even if that's only due to its units, and a plane
+  with measurement noise gets a thin ellipsoid of full dimension.
+- **What is the "excess" of flat data,** whose volume is 0? It's measured inside the flat: by length
+  on a line, by area on a plane, and so on.
+
+## Rules that must always hold
+1. Every point that I gave passes the result's own containment test, even if the search stopped early.
+2. I'm told of success only when the reported bound is within the excess that I allowed.
+3. The bound is true: no ellipsoid around my points is smaller than it says.
+4. Flat data gets an ellipsoid of lower dimension, and data that's merely thin doesn't.
+5. The supporting points are distinct indexes into my input.
+6. A projection or an affine image still holds the images of my points.
+7. Input that has no answer is refused with a reason. I never get a shape with a NaN or an infinity.
