@@ -1,0 +1,79 @@
+// The axes of an ellipsoid, and how to find them.
+//
+// Any vectors g1, g2, … generate an ellipsoid: the sums t1 g1 + t2 g2 + … for which t is in the
+// unit ball. They needn't be perpendicular or independent, so a linear map just maps each
+// generator.
+
+import ./vector { Vector, dot, length }
+
+// A unit vector, and how far the ellipsoid reaches from its center along it.
+pub data Axis { direction: List<F64>, radius: F64 }
+
+// Jacobi's method needs about ten sweeps. The limit only ends one that's chasing rounding errors.
+const max_sweeps = 60
+
+// Returns the square of the factor by which the axes must grow to just reach the point. Any part of
+// its offset that's perpendicular to all of them is ignored.
+pub fn squared_gauge(axes: [Axis], center: [F64], point: [F64]) -> F64 {
+  var total = 0.0
+  for axis in axes {
+    share = vector.height(point, center, axis.direction) / axis.radius
+    total += share * share
+  }
+
+  total
+}
+
+// Returns how far the generators' ellipsoid reaches from its center along a unit vector.
+pub fn reach(generators: [Vector], direction: [F64]) -> F64 {
+  length(generators.map(generator => dot(generator, direction)))
+}
+
+// Returns the axes of the generators' ellipsoid, as projected on the span of an orthonormal basis.
+// There's one for each vector of the basis, in no particular order, and a radius may be 0.
+//
+// This is the one-sided Jacobi method. It never forms the covariance matrix, in which an axis under
+// 1e-8 of the longest would be lost to rounding.
+pub fn principal_axes(generators: [Vector], take basis: List<Vector>) -> List<Axis> {
+  // Each row has the generators' components along one direction, scaled so that they can be
+  // squared.
+  scale = generators.map(generator => length(generator)).max() else 0.0
+  if scale > 0.0 {
+    var rows =
+      basis.map(direction => generators.map(generator => dot(generator, direction) / scale))
+    for _ in 0..max_sweeps {
+      if not sweep(edit rows, edit basis) { break }
+    }
+  }
+
+  basis.map(direction => Axis { direction, radius: reach(generators, direction) })
+}
+
+// Makes each pair of rows perpendicular in turn, and turns the basis with them. Returns whether any
+// pair needed it.
+fn sweep(edit rows: [Vector], edit basis: [Vector]) -> Bool {
+  var has_turned = false
+  for j in 0..rows.size {
+    for i in 0..j {
+      (cosine, sine) = separating_turn(rows[i], rows[j]) else continue
+      rows.edit_two(i, j, (a, b) => vector.rotate(edit a, edit b, cosine, sine))
+      basis.edit_two(i, j, (a, b) => vector.rotate(edit a, edit b, cosine, sine))
+      has_turned = true
+    }
+  }
+
+  has_turned
+}
+
+// Returns the cosine and sine of the smallest turn that makes two rows perpendicular, or none if
+// they already are, as far as rounding can tell.
+fn separating_turn(a: [F64], b: [F64]) -> (F64, F64)? {
+  (aa, ab, bb) = (dot(a, a), dot(a, b), dot(b, b))
+  has_vanished = min(aa, bb) < 1e-40
+  if has_vanished or ab.abs() <= 2.0 * F64.epsilon() * (aa * bb).sqrt() { return none }
+
+  cotangent = (aa - bb) / (2.0 * ab)  // This is of twice the angle.
+  tangent = (1.0 / (cotangent.abs() + cotangent.hypot(1.0))).copysign(cotangent)
+  cosine = 1.0 / tangent.hypot(1.0)
+  (cosine, cosine * tangent)
+}

@@ -1,0 +1,61 @@
+// Arithmetic on points and directions of any dimension.
+
+pub type Vector = List<F64>
+
+pub fn dot(a: [F64], b: [F64]) -> F64 {
+  require a.size == b.size
+
+  var total = 0.0
+  for i, x in a { total += x * b[i] }
+  total
+}
+
+// Returns how far `point` is from `origin` along `direction`. Subtracting first keeps the digits of
+// a small shape that's far from zero.
+pub fn height(point: [F64], origin: [F64], direction: [F64]) -> F64 {
+  require origin.size == point.size, direction.size == point.size
+
+  var total = 0.0
+  for i, x in point { total += (x - origin[i]) * direction[i] }
+  total
+}
+
+// Returns the Euclidean length, even where the squares would overflow or underflow.
+pub fn length(a: [F64]) -> F64 {
+  squared = dot(a, a)
+  if 1e-280 < squared < 1e280 { return squared.sqrt() }
+
+  var total = 0.0
+  for x in a { total = total.hypot(x) }
+  total
+}
+
+pub fn difference(a: [F64], b: [F64]) -> Vector {
+  require a.size == b.size
+
+  List.filled_by(a.size, i => a[i] - b[i])
+}
+
+pub fn scaled(a: [F64], factor: F64) -> Vector { a.map(x => x * factor) }
+
+pub fn add_scaled(edit total: [F64], a: [F64], factor: F64) {
+  require total.size == a.size
+
+  for i, x in a { total[i] += x * factor }
+}
+
+// Turns two vectors in the plane that they span, so that `a` moves toward `b`.
+pub fn rotate(edit a: [F64], edit b: [F64], cosine: F64, sine: F64) {
+  require a.size == b.size
+
+  for i in 0..a.size {
+    (a[i], b[i]) = (cosine * a[i] + sine * b[i], cosine * b[i] - sine * a[i])
+  }
+}
+
+// Returns the unit vector of each coordinate, which are the rows of the identity matrix.
+pub fn standard_basis(dimension: Size) -> List<Vector> {
+  List.filled_by(dimension, i => List.filled_by(dimension, j => if i == j { 1.0 } else { 0.0 }))
+}
+
+pub fn is_finite(a: [F64]) -> Bool { a.all(x => x.is_finite()) }
