@@ -38,6 +38,12 @@ pub fn difference(a: [F64], b: [F64]) -> Vector {
 
 pub fn scaled(a: [F64], factor: F64) -> Vector { a.map(x => x * factor) }
 
+// Scales by a power of two, so that products with the result neither overflow nor underflow.
+pub fn near_unit(a: [F64]) -> Vector {
+  (_, exponent) = (a.map(x => x.abs()).max() else 0.0).frexp()
+  a.map(x => x.ldexp(-exponent))
+}
+
 pub fn add_scaled(edit total: [F64], a: [F64], factor: F64) {
   require total.size == a.size
 

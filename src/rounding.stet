@@ -1,0 +1,25 @@
+// Estimates of how far rounding may have moved a point.
+
+// `errors` has a distance for each coordinate, and `floor` is one that applies in every direction.
+pub type Rounding { errors: List<F64>, floor: F64 }
+
+// Describes a shape whose coordinates are no larger than `magnitudes`, and whose width is `size`.
+// Each coordinate is rounded on its own scale, so a large one, such as a timestamp, doesn't blur
+// the rest. Directions are rounded too, which blurs all of them by a share of the size.
+pub fn Rounding.new(magnitudes: [F64], size: F64) -> Rounding {
+  share = relative_error(magnitudes.size)
+  Rounding {
+    errors: magnitudes.map(magnitude => share * magnitude.abs()),
+    floor: share * max(size, F64.smallest_normal()),
+  }
+}
+
+// Returns how far rounding may have moved a point along a unit vector.
+pub fn Rounding.along(self, direction: [F64]) -> F64 {
+  var total = @floor
+  for i, error in @errors { total += error * direction[i].abs() }
+  total
+}
+
+// This is enough for a few sums of this many terms, as when a point is rotated and then moved.
+fn relative_error(terms: Size) -> F64 { 4.0 * F64(terms) * F64.epsilon() }

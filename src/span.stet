@@ -1,0 +1,80 @@
+// Finds the flat subspace that some points span.
+
+import ./rounding { Rounding }
+import ./vector { Vector, dot, height, length }
+
+pub data Span {
+  // The indexes of points that are far apart, and span the flat. There's one more than the flat has
+  // dimensions.
+  corners: List<Size>,
+
+  // Unit vectors along the flat, and across it. Together they're an orthonormal basis.
+  directions: List<Vector>,
+  normals: List<Vector>,
+
+  // How far the points reach from the first corner along each of `directions`.
+  widths: List<F64>,
+  rounding: Rounding,
+}
+
+// Grows a flat through whichever point is farthest from it, until rounding explains what's left.
+// Returns none if the distance between two points overflows.
+pub fn Span.of(points: [Vector]) -> Span? {
+  require not points.is_empty()
+
+  var normals = vector.standard_basis(points[0].size)
+  (first, size) = try farthest(points, points[0], normals)
+  origin = points[first]
+  rounding = Rounding(origin, size)
+
+  var corners: List<Size> = [first], directions = List<Vector>(), widths = List<F64>()
+  for _ in 0..origin.size {
+    (corner, width) = try farthest(points, origin, normals)
+    (direction, others) = split_toward(normals, vector.difference(points[corner], origin))
+    if width <= rounding.along(direction) { break }
+
+    corners.push(corner)
+    directions.push(direction)
+    widths.push(width)
+    normals = others
+  }
+
+  Span { corners, directions, normals, widths, rounding }
+}
+
+// Returns the index of the point that's farthest from a flat, and its distance.
+fn farthest(points: [Vector], origin: [F64], normals: [Vector]) -> (Size, F64)? {
+  var heights = List.filled(normals.size, 0.0), best: Size = 0, best_distance = 0.0
+  for index, point in points {
+    for i, normal in normals { heights[i] = height(point, origin, normal) }
+    distance = length(heights)
+    if not distance.is_finite() { return none }
+    if distance > best_distance { (best, best_distance) = (index, distance) }
+  }
+
+  (best, best_distance)
+}
+
+// Turns an orthonormal basis until only one of its vectors has a component along `offset`. Returns
+// that one, and the others. Unlike subtracting a projection, turning keeps them perpendicular
+// however small that component is.
+pub fn split_toward(basis: [Vector], offset: [F64]) -> (Vector, List<Vector>) {
+  target = vector.near_unit(offset)
+  var others = copy basis
+  nearest = others.find_max_by(each => dot(each, target).abs()) else panic("the basis is empty")
+  var direction = others.remove(nearest)
+  if dot(direction, target) < 0.0 { direction = vector.scaled(direction, -1.0) }
+
+  var gathered = dot(direction, target)
+  for edit other in others {
+    component = dot(other, target)
+    if component == 0.0 { continue }
+
+    tangent = component / gathered
+    secant = tangent.hypot(1.0)
+    vector.rotate(edit direction, edit other, 1.0 / secant, tangent / secant)
+    gathered *= secant
+  }
+
+  (direction, others)
+}

@@ -1,0 +1,33 @@
+import random
+import /tests/samples
+
+fn rank(points: [Vector]) -> Int? { (try Span.of(points)).directions.size }
+
+expect rank([[1.0, 2.0]]) == 0
+expect rank([[1.0, 2.0], [1.0, 2.0]]) == 0
+expect rank([[0.1, 0.2], [0.2, 0.5], [0.3, 0.8]]) == 1
+expect rank([[0.0, 0.0], [1.0, 0.0], [0.0, 1.0]]) == 2
+expect rank([[-1e308], [1e308]]) is none
+
+test "rounding doesn't add a dimension, at any scale or distance from zero" (seed: u32) {
+  var rng = random.new(seed)
+  dimension = rng.between(1, 8)
+  expected = rng.between(0, dimension)
+  size = (10.0).powi(rng.between(-290, 290))
+  spreads = samples.flat_spreads(dimension, expected, size)
+  points = samples.tilted(edit rng, 40, spreads, size * (10.0).powi(rng.between(-2, 9)))
+  expect rank(points) == expected
+}
+
+test "thin data isn't flat" (seed: u32) {
+  var rng = random.new(seed)
+  expect rank(samples.tilted(edit rng, 40, [1.0, 1e-6, 1e-12], 1.0)) == 3
+}
+
+test "a large coordinate doesn't hide a small one" {
+  expect rank([[1.7e18, 0.0], [1.7e18 + 1e9, 0.0], [1.7e18 + 5e8, 0.01]]) == 2
+}
+
+test "what's left of a rotation there and back is flat" {
+  expect rank([[0.0, 1e-17], [1.0, -6e-17], [0.5, 1.2e-16]]) == 1
+}
