@@ -1,0 +1,29 @@
+// Why a call was refused. An index is that of a point, a matrix's row or a direction.
+pub type Problem = no_points | wrong_dimension(Size) | not_finite(Size) | overflow
+
+pub Problem is Shown {
+  fn text(self) -> Text {
+    match self {
+      :no_points => "there are no points to enclose"
+      :wrong_dimension(index) => "the vector at index {index} has the wrong number of coordinates"
+      :not_finite(index) => "the vector at index {index} has a NaN or an infinity"
+      :overflow => "a distance is too large for an F64"
+    }
+  }
+}
+
+pub spec fn are_valid(vectors: [List<F64>], dimension: Int) -> Bool {
+  every each in vectors {
+    each.size == dimension and every x in each { x.is_finite() }
+  }
+}
+
+// Fails at the first vector that isn't finite, or isn't of this dimension.
+pub fn check_vectors(vectors: [List<F64>], dimension: Size) fails Problem {
+  claim succeeds == are_valid(vectors, dimension)
+
+  for index, each in vectors {
+    if each.size != dimension { fail :wrong_dimension(index) }
+    if not each.all(x => x.is_finite()) { fail :not_finite(index) }
+  }
+}
