@@ -1,5 +1,5 @@
 // Why a call was refused. An index is that of a point, a matrix's row or a direction.
-pub type Problem = no_points | wrong_dimension(Size) | not_finite(Size) | overflow
+pub type Problem = no_points | wrong_dimension(Size) | not_finite(Size) | invalid_excess | overflow
 
 pub Problem is Shown {
   fn text(self) -> Text {
@@ -7,6 +7,7 @@ pub Problem is Shown {
       :no_points => "there are no points to enclose"
       :wrong_dimension(index) => "the vector at index {index} has the wrong number of coordinates"
       :not_finite(index) => "the vector at index {index} has a NaN or an infinity"
+      :invalid_excess => "the allowed excess is negative or a NaN"
       :overflow => "a distance is too large for an F64"
     }
   }

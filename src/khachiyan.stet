@@ -1,0 +1,61 @@
+// The steps of Khachiyan's method, which shift weight toward outlying points.
+//
+// Each point is lifted to a vector q by putting a 1 before it, and M is their moment matrix. A step
+// raises det M, and with it the lower bound on the volume. A point's leverage, q^T M^-1 q, says how
+// far out it lies. The weighted mean of the leverages is always the size of q, and the weights are
+// the best ones when no leverage is above that. The gap is how far above it the highest one is.
+
+import ./vector { Vector, dot }
+
+// The inverse and the leverages are updated at each step, so their rounding errors build up. A
+// Balance should be made afresh every so often.
+pub type Balance {
+  lifted: List<Vector>,
+  pub readonly weights: List<F64>,
+  leverages: List<F64>,
+  inverse: List<Vector>,
+}
+
+// The vectors have to be whitened, so that M is the identity.
+pub fn Balance.new(take lifted: List<Vector>, take weights: List<F64>) -> Balance {
+  require weights.size == lifted.size, not lifted.is_empty()
+
+  leverages = lifted.map(q => dot(q, q))
+  inverse = vector.standard_basis(lifted[0].size)
+  Balance { lifted, weights, leverages, inverse }
+}
+
+// Shifts weight to the outermost point. Returns false instead if the gap is already within `goal`.
+pub fn Balance.step(edit self, goal: F64) -> Bool {
+  size = F64(@inverse.size)
+  outermost = @leverages.find_max_by(each => each) else panic("there are no points")
+  leverage = @leverages[outermost]
+  if leverage - size <= goal { return false }
+
+  // Taking this share of every weight raises det M the most.
+  share = (leverage - size) / (size * (leverage - 1.0))
+  @add_weight(outermost, share / (1.0 - share))
+  @scale_weights(1.0 - share)
+  true
+}
+
+// Keeps the inverse and the leverages up to date by the Sherman-Morrison formula.
+fn Balance.add_weight(edit self, index: Size, amount: F64) {
+  pull = @inverse.map(row => dot(row, @lifted[index]))
+  factor = amount / (1.0 + amount * @leverages[index])
+  for i, x in pull { vector.add_scaled(edit @inverse[i], pull, -factor * x) }
+  for i, q in @lifted {
+    overlap = dot(q, pull)
+    @leverages[i] -= factor * overlap * overlap
+  }
+
+  @weights[index] += amount
+}
+
+fn Balance.scale_weights(edit self, factor: F64) {
+  for edit weight in @weights { weight *= factor }
+  for edit leverage in @leverages { leverage /= factor }
+  for edit row in @inverse {
+    for edit x in row { x /= factor }
+  }
+}
