@@ -38,6 +38,17 @@ test "a search that stops early says so, and still holds every point" {
   expect tight(points, 0.01).ellipsoid.volume() < fit.ellipsoid.volume()
 }
 
+test "ten digits take few steps, and leave only points on the boundary as support" {
+  var rng = random.new(2)
+  points = samples.gaussian(edit rng, 200, each(2..=5))
+  fit = tight(points, 1e-10)
+  expect fit.steps < 2000
+  for chosen in fit.support {
+    gauge = axis.squared_gauge(fit.ellipsoid.axes, fit.ellipsoid.center, points[chosen.index])
+    expect gauge.is_near(1.0, 1e-8)
+  }
+}
+
 test "a request that rounding rules out isn't called a success" {
   expect enclose([[0.0, 0.0], [1.0, 0.0], [0.0, 1.0]], 0.0) is :out_of_precision(_)
 

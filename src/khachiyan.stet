@@ -16,6 +16,9 @@ pub type Balance {
   inverse: List<Vector>,
 }
 
+// Moving `amount` of the donor's weight would multiply det M by 1 + gain.
+data Transfer { donor: Size, amount: F64, gain: F64 }
+
 // The vectors have to be whitened, so that M is the identity.
 pub fn Balance.new(take lifted: List<Vector>, take weights: List<F64>) -> Balance {
   require weights.size == lifted.size, not lifted.is_empty()
@@ -32,16 +35,46 @@ pub fn Balance.step(edit self, goal: F64) -> Bool {
   leverage = @leverages[outermost]
   if leverage - size <= goal { return false }
 
-  // Taking this share of every weight raises det M the most.
+  // Khachiyan's own step takes the same share of every weight. This share raises det M the most.
   share = (leverage - size) / (size * (leverage - 1.0))
-  @add_weight(outermost, share / (1.0 - share))
-  @scale_weights(1.0 - share)
+  log_gain = (size - 1.0) * (-share).log1p() + (share * (leverage - 1.0)).log1p()
+  if @best_transfer(outermost) is some(transfer) and transfer.gain.log1p() > log_gain {
+    @add_weight(outermost, transfer.amount)  // This comes first, or M could become singular.
+    @add_weight(transfer.donor, -transfer.amount)
+  } else {
+    @add_weight(outermost, share / (1.0 - share))
+    @scale_weights(1.0 - share)
+  }
+
   true
 }
 
+// Finds the one point whose weight it would help most to move to `receiver`. Khachiyan's step alone
+// never empties an inner point, so it needs ten times the steps for each further digit.
+fn Balance.best_transfer(self, receiver: Size) -> Transfer? {
+  pull = @pull(receiver)
+  var best: Transfer? = none
+  for donor, weight in @weights {
+    slope = @leverages[receiver] - @leverages[donor]
+    if weight == 0.0 or slope <= 0.0 { continue }
+
+    // Moving an amount a multiplies det M by 1 + slope * a - bend * a^2.
+    overlap = dot(@lifted[donor], pull)
+    bend = @leverages[receiver] * @leverages[donor] - overlap * overlap
+    amount = if slope < 2.0 * bend * weight { min(slope / (2.0 * bend), weight) } else { weight }
+    gain = amount * (slope - bend * amount)
+    if gain > (best?.gain else 0.0) { best = Transfer { donor, amount, gain } }
+  }
+
+  best
+}
+
+// Returns M^-1 q for a point's q.
+fn Balance.pull(self, index: Size) -> Vector { @inverse.map(row => dot(row, @lifted[index])) }
+
 // Keeps the inverse and the leverages up to date by the Sherman-Morrison formula.
 fn Balance.add_weight(edit self, index: Size, amount: F64) {
-  pull = @inverse.map(row => dot(row, @lifted[index]))
+  pull = @pull(index)
   factor = amount / (1.0 + amount * @leverages[index])
   for i, x in pull { vector.add_scaled(edit @inverse[i], pull, -factor * x) }
   for i, q in @lifted {
