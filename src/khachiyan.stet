@@ -28,12 +28,28 @@ pub fn Balance.new(take lifted: List<Vector>, take weights: List<F64>) -> Balanc
   Balance { lifted, weights, leverages, inverse }
 }
 
-// Shifts weight to the outermost point. Returns false instead if the gap is already within `goal`.
-pub fn Balance.step(edit self, goal: F64) -> Bool {
+pub fn Balance.gap(self) -> F64 { @gap_at(@outermost()) }
+
+// Shifts weight until the gap is within `goal` or the steps run out, and returns how many it took.
+pub fn Balance.run(edit self, goal: F64, max_steps: Size) -> Size {
+  for taken in 0..max_steps {
+    outermost = @outermost()
+    if @gap_at(outermost) <= goal { return taken }
+    @shift_toward(outermost)
+  }
+
+  max_steps
+}
+
+fn Balance.outermost(self) -> Size {
+  @leverages.find_max_by(each => each) else panic("there are no points")
+}
+
+fn Balance.gap_at(self, index: Size) -> F64 { @leverages[index] - F64(@inverse.size) }
+
+fn Balance.shift_toward(edit self, outermost: Size) {
   size = F64(@inverse.size)
-  outermost = @leverages.find_max_by(each => each) else panic("there are no points")
   leverage = @leverages[outermost]
-  if leverage - size <= goal { return false }
 
   // Khachiyan's own step takes the same share of every weight. This share raises det M the most.
   share = (leverage - size) / (size * (leverage - 1.0))
@@ -45,8 +61,6 @@ pub fn Balance.step(edit self, goal: F64) -> Bool {
     @add_weight(outermost, share / (1.0 - share))
     @scale_weights(1.0 - share)
   }
-
-  true
 }
 
 // Finds the one point whose weight it would help most to move to `receiver`. Khachiyan's step alone

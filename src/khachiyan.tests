@@ -18,7 +18,7 @@ test "each step raises the determinant, and agrees with leverages found afresh" 
 
   var balance = Balance(lifted, weights), determinant = 1.0
   for _ in 0..20 {
-    if not balance.step(1e-5) { break }
+    if balance.run(1e-5, 1) == 0 { break }
 
     expect balance.weights.all(weight => weight >= 0.0)
     expect balance.weights.sum().is_near(1.0, 1e-13)

@@ -9,6 +9,9 @@ import ./vector { Vector, dot }
 // A round is cut short after this many steps, before its rounding errors can build up.
 const steps_per_round = 1000
 
+// More blocks make each step slower, and fewer make for more rounds.
+const blocks_per_dimension = 64
+
 pub type Search {
   rank: Size,
 
@@ -51,9 +54,17 @@ pub fn Search.improve(edit self, excess: F64, max_steps: Size) {
 
   goal = allowed_gap(@rank, excess)
   while @steps < max_steps {
-    gap = @whiten() - F64(@rank + 1)
-    if gap <= goal { return }
-    @run_round(goal, min(steps_per_round, max_steps - @steps))
+    @whiten()
+    chosen = @shortlist()
+    var balance =
+      Balance(chosen.map(index => copy @point(index)), chosen.map(index => @weights[index]))
+
+    // The shortlist may lack points that matter, so it's not worth balancing it all the way.
+    taken = balance.run(max(goal, balance.gap() / 10.0), min(steps_per_round, max_steps - @steps))
+    if taken == 0 { return }
+
+    for i, index in chosen { @weights[index] = balance.weights[i] }
+    @steps += taken
   }
 }
 
@@ -64,8 +75,9 @@ fn allowed_gap(rank: Size, excess: F64) -> F64 {
   max(k * (2.0 / k * excess.log1p()).expm1(), lost_in_rounding)
 }
 
-// Changes to coordinates in which the moment matrix is the identity. Returns the highest leverage.
-fn Search.whiten(edit self) -> F64 {
+// Changes to coordinates in which the moment matrix is the identity, so that a point's leverage is
+// its squared length.
+fn Search.whiten(edit self) {
   size = @rank + 1
   total = @weights.sum()
   var sums = Moments(size)
@@ -75,24 +87,26 @@ fn Search.whiten(edit self) -> F64 {
   }
 
   root = sums.root() else panic("the weighted points no longer span the flat")
-  var highest = 0.0
-  for index in 0..@weights.size {
-    edit q = @lifted[index * size..(index + 1) * size]
-    root.whiten(edit q)
-    highest = max(highest, dot(q, q))
-  }
-
-  highest
+  for index in 0..@weights.size { root.whiten(edit @lifted[index * size..(index + 1) * size]) }
 }
 
-fn Search.run_round(edit self, goal: F64, max_steps: Size) {
-  var balance = Balance(List.filled_by(@weights.size, index => copy @point(index)), @weights)
-  for _ in 0..max_steps {
-    if not balance.step(goal) { break }
-    @steps += 1
+// Returns the indexes that a round works on: the points that have weight, and the outermost of the
+// others in each block of the input. Those are spread out, where the outermost few of the whole
+// input would often be neighbors. The outermost of all is among them, so their gap is the input's.
+fn Search.shortlist(self) -> List<Size> {
+  var chosen = @support().map(each => each.index)
+  block_size = 1 + @weights.size / (blocks_per_dimension * @rank)
+  for start in 0..@weights.size by block_size {
+    var outermost: Size? = none, highest = 0.0
+    for index in start..min(start + block_size, @weights.size) {
+      leverage = dot(@point(index), @point(index))
+      if leverage > highest and @weights[index] == 0.0 { (outermost, highest) = (index, leverage) }
+    }
+
+    if outermost is some(index) { chosen.push(index) }
   }
 
-  @weights = balance.weights
+  chosen
 }
 
 fn Search.point(self, index: Size) -> [F64] { @lifted.chunk(index, @rank + 1) }
