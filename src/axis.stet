@@ -37,7 +37,7 @@ pub fn reach(generators: [Vector], direction: [F64]) -> F64 {
 pub fn principal_axes(generators: [Vector], take basis: List<Vector>) -> List<Axis> {
   // Each row has the generators' components along one direction, scaled so that they can be
   // squared.
-  scale = generators.map(generator => length(generator)).max() else 0.0
+  scale = vector.longest(generators)
   if scale > 0.0 {
     var rows =
       basis.map(direction => generators.map(generator => dot(generator, direction) / scale))

@@ -1,5 +1,13 @@
 // Why a call was refused. An index is that of a point, a matrix's row or a direction.
-pub type Problem = no_points | wrong_dimension(Size) | not_finite(Size) | invalid_excess | overflow
+pub type Problem =
+  | no_points
+  | wrong_dimension(Size)
+  | not_finite(Size)
+  | invalid_excess
+  | invalid_shift
+  | zero_direction(Size)
+  | not_perpendicular(Size)
+  | overflow
 
 pub Problem is Shown {
   fn text(self) -> Text {
@@ -8,6 +16,9 @@ pub Problem is Shown {
       :wrong_dimension(index) => "the vector at index {index} has the wrong number of coordinates"
       :not_finite(index) => "the vector at index {index} has a NaN or an infinity"
       :invalid_excess => "the allowed excess is negative or a NaN"
+      :invalid_shift => "the shift needs one finite number for each row of the matrix"
+      :zero_direction(index) => "the direction at index {index} is zero"
+      :not_perpendicular(index) => "the direction at index {index} is oblique to an earlier one"
       :overflow => "a distance is too large for an F64"
     }
   }

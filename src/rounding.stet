@@ -6,8 +6,9 @@ pub type Rounding { errors: List<F64>, floor: F64 }
 // Describes a shape whose coordinates are no larger than `magnitudes`, and whose width is `size`.
 // Each coordinate is rounded on its own scale, so a large one, such as a timestamp, doesn't blur
 // the rest. Directions are rounded too, which blurs all of them by a share of the size.
-pub fn Rounding.new(magnitudes: [F64], size: F64) -> Rounding {
-  share = relative_error(magnitudes.size)
+// `terms` is the length of the sums that its coordinates came from.
+pub fn Rounding.new(magnitudes: [F64], size: F64, terms: Size) -> Rounding {
+  share = relative_error(terms)
   Rounding {
     errors: magnitudes.map(magnitude => share * magnitude.abs()),
     floor: share * max(size, F64.smallest_normal()),
@@ -19,6 +20,11 @@ pub fn Rounding.along(self, direction: [F64]) -> F64 {
   var total = @floor
   for i, error in @errors { total += error * direction[i].abs() }
   total
+}
+
+// Returns whether rounding alone could explain a distance along a unit vector.
+pub fn Rounding.hides(self, distance: F64, direction: [F64]) -> Bool {
+  distance <= @along(direction)
 }
 
 // This is enough for a few sums of this many terms, as when a point is rotated and then moved.

@@ -1,7 +1,11 @@
 // An ellipsoid, which may have fewer dimensions than the space that it's in.
 
 import math { tau }
-import ./axis { Axis, principal_axes, squared_gauge }
+
+part image, nearest
+
+import ./rounding { Rounding }
+import ./axis { Axis, principal_axes, reach, squared_gauge }
 import ./problem { Problem }
 import ./span { Span }
 import ./support { Support }

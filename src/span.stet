@@ -25,13 +25,13 @@ pub fn Span.of(points: [Vector]) -> Span? {
   var normals = vector.standard_basis(points[0].size)
   (first, size) = try farthest(points, points[0], normals)
   origin = points[first]
-  rounding = Rounding(origin, size)
+  rounding = Rounding(origin, size, origin.size)
 
   var corners: List<Size> = [first], directions = List<Vector>(), widths = List<F64>()
   for _ in 0..origin.size {
     (corner, width) = try farthest(points, origin, normals)
     (direction, others) = split_toward(normals, vector.difference(points[corner], origin))
-    if width <= rounding.along(direction) { break }
+    if rounding.hides(width, direction) { break }
 
     corners.push(corner)
     directions.push(direction)

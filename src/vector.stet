@@ -30,6 +30,9 @@ pub fn length(a: [F64]) -> F64 {
   total
 }
 
+// Returns the greatest length, which is 0 if there are no vectors.
+pub fn longest(vectors: [Vector]) -> F64 { vectors.map(each => length(each)).max() else 0.0 }
+
 pub fn difference(a: [F64], b: [F64]) -> Vector {
   require a.size == b.size
 
@@ -42,6 +45,13 @@ pub fn scaled(a: [F64], factor: F64) -> Vector { a.map(x => x * factor) }
 pub fn near_unit(a: [F64]) -> Vector {
   (_, exponent) = (a.map(x => x.abs()).max() else 0.0).frexp()
   a.map(x => x.ldexp(-exponent))
+}
+
+// Returns the vector of length 1 that points the same way, or none for a vector of zeros.
+pub fn unit(a: [F64]) -> Vector? {
+  near = near_unit(a)
+  size = length(near)
+  if size == 0.0 { none } else { near.map(x => x / size) }
 }
 
 pub fn add_scaled(edit total: [F64], a: [F64], factor: F64) {

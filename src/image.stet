@@ -1,0 +1,100 @@
+// Affine images and projections. Each is padded for rounding, so that it holds the image that a
+// caller computes for any point that the original holds.
+
+part of shape
+
+// This lets in directions that were computed with F32s.
+const max_cosine_of_right_angle = 1e-6
+
+// Returns the image under x => matrix * x + shift. The matrix is a list of rows, one for each
+// coordinate of the image. It needn't be square or invertible.
+pub fn Ellipsoid.transform(self, matrix: [List<F64>], shift: [F64]) -> Ellipsoid fails Problem {
+  problem.check_vectors(matrix, @dimension())
+  if shift.size != matrix.size or not vector.is_finite(shift) { fail :invalid_shift }
+
+  center = List.filled_by(matrix.size, i => vector.dot(matrix[i], @center) + shift[i])
+  body = mapped_generators(@axes, matrix)
+  margin = mapped_generators(@normals, matrix)
+  error = Rounding(
+    @image_magnitudes(matrix, shift),
+    vector.longest(body + margin),
+    @dimension() + matrix.size,
+  )
+
+  found = principal_axes(body, vector.standard_basis(matrix.size))
+  axes = found.filter(each => not error.hides(each.radius, each.direction))
+  collapsed = found.filter(each => error.hides(each.radius, each.direction))
+  normals = principal_axes(margin, collapsed.map(each => each.direction))
+
+  // The map can tip the margin into the new flat, and leave a sliver of the body outside it.
+  assemble(
+    center,
+    padded(axes, direction => error.along(direction) + reach(margin, direction)),
+    padded(normals, direction => error.along(direction) + reach(body, direction)),
+  )
+}
+
+// Returns the shadow on the subspace that some perpendicular directions span. It has a coordinate
+// for each direction, which is the distance along it, so their lengths don't matter.
+pub fn Ellipsoid.project(self, directions: [List<F64>]) -> Ellipsoid fails Problem {
+  problem.check_vectors(directions, @dimension())
+  var units = List<Vector>()
+  for index, direction in directions {
+    unit = vector.unit(direction) else fail :zero_direction(index)
+
+    // Oblique coordinates would distort the shadow's axes and volume.
+    if units.any(earlier => vector.dot(earlier, unit).abs() > max_cosine_of_right_angle) {
+      fail :not_perpendicular(index)
+    }
+
+    units.push(unit)
+  }
+
+  @transform(units, List.filled(units.size, 0.0))
+}
+
+// Returns the lowest and highest distance from zero that the ellipsoid reaches along a direction.
+pub fn Ellipsoid.extent(self, direction: [F64]) -> (F64, F64) fails Problem {
+  shadow = @project([copy direction])
+  radius = shadow.longest_radius()
+  (low, high) = (shadow.center[0] - radius, shadow.center[0] + radius)
+  if not (low.is_finite() and high.is_finite()) { fail :overflow }
+  (low, high)
+}
+
+fn Ellipsoid.longest_radius(self) -> F64 {
+  (@axes + @normals).map(each => each.radius).max() else 0.0
+}
+
+// Bounds the terms that are summed for each coordinate of a point's image.
+fn Ellipsoid.image_magnitudes(self, matrix: [Vector], shift: [F64]) -> Vector {
+  radius = max(@longest_radius(), F64.smallest_normal())  // Rounding gets no finer below this.
+  magnitudes = @center.map(x => x.abs() + radius)
+  List.filled_by(
+    matrix.size,
+    i => vector.dot(matrix[i].map(x => x.abs()), magnitudes) + shift[i].abs(),
+  )
+}
+
+fn mapped_generators(axes: [Axis], matrix: [Vector]) -> List<Vector> {
+  axes.map(each => {
+    generator = vector.scaled(each.direction, each.radius)
+    matrix.map(row => vector.dot(row, generator))
+  })
+}
+
+// Lengthens the axes to hold each of their points after it's moved by up to `slip` along each axis.
+fn padded(axes: [Axis], slip: fn([F64]) -> F64) -> List<Axis> {
+  // The moves fill a box, and these are the radii of the ellipsoid through its corners.
+  pads = axes.map(each => F64(axes.size).sqrt() * slip(each.direction))
+  ratios = List.filled_by(axes.size, i => pads[i] / axes[i].radius)
+  (some(lowest), some(highest)) = (ratios.min(), ratios.max()) else return []
+
+  // For any t > 0, the sum of the two ellipsoids fits in radii of sqrt((1 + t) (r^2 + pad^2 / t)).
+  // The highest ratio is about the best t for the volume. The cube root keeps an axis that has all
+  // but vanished from making the long ones much longer.
+  t = min(min(highest, lowest.cbrt()), 1.0)
+  List.filled_by(axes.size, i => {
+    Axis { ..axes[i], radius: (1.0 + t).sqrt() * axes[i].radius.hypot(pads[i] / t.sqrt()) }
+  })
+}

@@ -1,0 +1,123 @@
+import math { pi }
+import random
+import ./samples { Points }
+import ./shapes { any_cloud, around, tilted_ellipse }
+
+test "an invertible map moves the center, and scales the volume by its determinant" {
+  image = tilted_ellipse().transform([[2.0, 1.0], [0.0, -3.0]], [1.0, 2.0])
+  expect image.center[0].is_near(41.0, 1e-12) and image.center[1].is_near(-58.0, 1e-12)
+  expect image.volume().is_near(6.0 * 50.0 * pi, 1e-9)
+}
+
+test "a singular map flattens, and a tall one embeds" {
+  expect tilted_ellipse().transform([[0.1, 0.2], [0.3, 0.6]], [0.0, 0.0]).rank() == 1
+  expect tilted_ellipse().transform([[0.0, 0.0]], [7.0]).rank() == 0
+
+  raised = tilted_ellipse().transform([[1.0, 0.0], [0.0, 0.6], [0.0, 0.8]], [0.0, 0.0, 0.0])
+  expect raised.rank() == 2 and raised.volume_in_flat().is_near(50.0 * pi, 1e-10)
+}
+
+test "a shadow's coordinates are distances along the directions" {
+  shadow = tilted_ellipse().project([[-8.0, 6.0]])
+  expect shadow.center[0].is_near(4.0, 1e-12) and shadow.axes[0].radius.is_near(5.0, 1e-12)
+
+  scale = each(5e-324, 1.0, 1e300)
+  (low, high) = tilted_ellipse().extent([3.0 * scale, 4.0 * scale])
+  expect low.is_near(12.0, 1e-12) and high.is_near(32.0, 1e-12)
+}
+
+test "a segment's extent across itself is one value" {
+  (low, high) = around([[0.0, 3.0], [5.0, 3.0]]).extent([0.0, -1.0])
+  expect low <= -3.0 <= high and high - low < 1e-12
+}
+
+test "a shape that's seen almost edge on keeps its length" {
+  squash = (10.0).pow(-F64(each(20..36)) / 2.0)
+  image = tilted_ellipse().transform([[0.6, 0.8], [-0.8 * squash, 0.6 * squash]], [0.0, 0.0])
+
+  // The padding is 3e-14 of this axis, which may grow by half the cube root of that.
+  expect 10.0 <= image.axes[0].radius <= 10.0 * (1.0 + 1.6e-5)
+}
+
+test "an image holds the images of the points" (seed: u32) {
+  var rng = random.new(seed)
+  var points = any_cloud(edit rng), shape = around(points)
+  for _ in 0..3 {
+    matrix = samples.gaussian(edit rng, rng.between(1, 5), shape.dimension()).map(row => {
+      row.map(x => x * [1.0, 1.0, 0.0, (10.0).powi(rng.between(-17, 17))][rng.below(4)])
+    })
+
+    shift = matrix.map(row => if rng.chance(0.5) { -math.dot(row, shape.center) } else { 0.0 })
+    image = shape.transform(matrix, shift)
+    points = samples.mapped(points, matrix, shift)
+    expect points.all(point => image.contains(point)) and image.rank() <= shape.rank()
+    shape = image
+  }
+}
+
+test "a shadow and an extent hold the points' shadows" (seed: u32) {
+  var rng = random.new(seed)
+  points = any_cloud(edit rng)
+  shape = around(points)
+  directions = copy samples.rotation(edit rng, shape.dimension()).first_items(rng.between(1, 3))
+  shadow = shape.project(directions)
+  (low, high) = shape.extent(directions[0])
+  for point in samples.mapped(points, directions, directions.map(_ => 0.0)) {
+    expect shadow.contains(point) and low <= point[0] <= high
+  }
+}
+
+test "an image leaves out the images of points that are just outside" (seed: u32) {
+  var rng = random.new(seed)
+  matrix = samples.rotation(edit rng, 3).map(row => copy [50.0 * row[0], 0.1 * row[1]][..])
+  shift = [1.0, 2.0, 3.0]
+  angle = math.tau * rng.float()
+  (a, b) = (1.00000001 * angle.cos(), 1.00000001 * angle.sin())
+  outside: Points = [[10.0 + 6.0 * a - 4.0 * b, 20.0 + 8.0 * a + 3.0 * b]]
+  expect not tilted_ellipse()
+    .transform(matrix, shift)
+    .contains(samples.mapped(outside, matrix, shift)[0])
+}
+
+test "the padding stays small over a thousand turns" {
+  var rng = random.new(3)
+  var shape = around([[-1.0, 0.0, 0.0], [1.0, 0.0, 0.0]])
+  for _ in 0..1000 {
+    shape = shape.transform(samples.rotation(edit rng, 3), [0.0, 0.0, 0.0])
+  }
+
+  expect shape.rank() == 1 and shape.axes[0].radius.is_near(1.0, 1e-10)
+  expect shape.normals.all(normal => normal.radius < 1e-10)
+}
+
+test "subnormal numbers in the matrix or the points lose no point" {
+  (size, factor) = each((1.0, 5e-324), (5e-324, 1e300))
+  points: Points = [[0.0, 0.0], [-82.0 * size, 0.0], [0.0, 238.0 * size]]
+  matrix: Points = [[0.0, 0.0], [factor, factor]]
+  image = around(points).transform(matrix, [0.0, 0.0])
+  expect samples.mapped(points, matrix, [0.0, 0.0]).all(point => image.contains(point))
+}
+
+test "any finite map gives an image that holds the points, unless it overflows" (
+  pairs: [[F64; 2]; 3],
+  rows: [[F64; 2]; 2],
+  shift: [F64; 2],
+) {
+  (points, matrix) = (pairs.map(pair => copy pair[..]), rows.map(row => copy row[..]))
+  numbers = (points + matrix).flat_map(each => each) + copy shift[..]
+  image = around(points).transform(matrix, shift) catch problem {
+    expect numbers.any(x => if problem is :overflow { x.abs() > 1e150 } else { not x.is_finite() })
+    return
+  }
+
+  expect samples.mapped(points, matrix, shift).all(point => image.contains(point))
+}
+
+expect tilted_ellipse().transform([[1.0, 0.0], [1.0]], [0.0, 0.0]) fails :wrong_dimension(1)
+expect tilted_ellipse().transform([[F64.nan(), 0.0]], [0.0]) fails :not_finite(0)
+expect tilted_ellipse().transform([[1.0, 0.0]], [0.0, 0.0]) fails :invalid_shift
+expect tilted_ellipse().transform([[1.0, 0.0]], [F64.nan()]) fails :invalid_shift
+expect tilted_ellipse().transform([[1e308, 0.0]], [0.0]) fails :overflow
+expect tilted_ellipse().project([[1.0, 0.0], [1.0, 1.0]]) fails :not_perpendicular(1)
+expect tilted_ellipse().extent([0.0, 0.0]) fails :zero_direction(0)
+expect tilted_ellipse().extent([1.0]) fails :wrong_dimension(0)

@@ -1,0 +1,48 @@
+import math
+import random
+import ./samples
+import ./shapes { any_cloud, around, tilted_ellipse }
+
+fn minus(a: [F64], b: [F64]) -> List<F64> { List.filled_by(a.size, i => a[i] - b[i]) }
+
+fn is_near(a: [F64], b: [F64], tolerance: F64) -> Bool {
+  minus(a, b).all(x => x.abs() <= tolerance)
+}
+
+expect tilted_ellipse().nearest_point([11.0, 21.0]) == [11.0, 21.0]
+expect is_near(tilted_ellipse().nearest_point([22.0, 36.0]), [16.0, 28.0], 1e-12)
+expect is_near(tilted_ellipse().nearest_point([-4e300, 3e300]), [6.0, 23.0], 1e-12)
+expect around([[1.0, 2.0]]).nearest_point([5.0, 5.0]) == [1.0, 2.0]
+expect is_near(around([[0.0, 0.0], [4.0, 4.0]]).nearest_point([0.0, 2.0]), [1.0, 1.0], 1e-13)
+expect is_near(around([[0.0, 0.0], [4.0, 4.0]]).nearest_point([9.0, 2.0]), [4.0, 4.0], 1e-13)
+
+expect tilted_ellipse().nearest_point([1.0]) fails :wrong_dimension(0)
+expect tilted_ellipse().nearest_point([1.0, F64.nan()]) fails :not_finite(0)
+expect around([[-1e308]]).nearest_point([1e308]) fails :overflow
+
+test "a point beside a tilted needle lands straight across from it" {
+  needle = around([[0.6, 0.8], [-0.6, -0.8], [-0.8e-13, 0.6e-13], [0.8e-13, -0.6e-13]])
+  along = F64(each(-9..=9)) / 10.0
+  foot = [0.6 * along, 0.8 * along]
+  expect needle.rank() == 2
+  expect is_near(needle.nearest_point([foot[0] - 0.8, foot[1] + 0.6]), foot, 1e-12)
+}
+
+// For a convex shape, that's the same as being nearest.
+test "the shape reaches no further toward a point than its nearest point does" (seed: u32) {
+  var rng = random.new(seed)
+  shape = around(samples.tilted(edit rng, rng.between(1, 9), [3.0, 1.0, 0.01], 1.0))
+  point = samples.gaussian(edit rng, 1, 3)[0]
+  nearest = shape.nearest_point(point)
+  toward = minus(point, nearest)
+  reach = shape.axes.sum(axis => (axis.radius * math.dot(axis.direction, toward)).powi(2)).sqrt()
+  expect math.dot(minus(nearest, shape.center), toward).is_near(reach, 1e-11)
+}
+
+test "the nearest point is inside, whatever the shape" (seed: u32) {
+  var rng = random.new(seed)
+  shape = around(any_cloud(edit rng))
+  distance = (shape.axes + shape.normals)[0].radius * (10.0).powi(rng.between(-2, 5))
+  point = shape.center.map(x => x + distance * rng.normal())
+  expect shape.contains(shape.nearest_point(point))
+}
