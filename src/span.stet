@@ -22,21 +22,27 @@ pub data Span {
 pub fn Span.of(points: [Vector]) -> Span? {
   require not points.is_empty()
 
-  var normals = vector.standard_basis(points[0].size)
-  (first, size) = try farthest(points, points[0], normals)
+  var undecided = vector.standard_basis(points[0].size), normals = List<Vector>()
+  (first, size) = try farthest(points, points[0], undecided)
   origin = points[first]
   rounding = Rounding(origin, size, origin.size)
 
   var corners: List<Size> = [first], directions = List<Vector>(), widths = List<F64>()
   for _ in 0..origin.size {
-    (corner, width) = try farthest(points, origin, normals)
-    (direction, others) = split_toward(normals, vector.difference(points[corner], origin))
-    if rounding.hides(width, direction) { break }
+    var wide = List<Vector>()
+    for each in undecided {
+      is_flat = points.all(point => rounding.hides(height(point, origin, each).abs(), each))
+      if is_flat { normals.push(each) } else { wide.push(each) }
+    }
 
+    if wide.is_empty() { break }
+
+    (corner, width) = try farthest(points, origin, wide)
+    (direction, others) = split_toward(wide, vector.difference(points[corner], origin))
     corners.push(corner)
     directions.push(direction)
     widths.push(width)
-    normals = others
+    undecided = others
   }
 
   Span { corners, directions, normals, widths, rounding }
@@ -58,7 +64,7 @@ fn farthest(points: [Vector], origin: [F64], normals: [Vector]) -> (Size, F64)? 
 // Turns an orthonormal basis until only one of its vectors has a component along `offset`. Returns
 // that one, and the others. Unlike subtracting a projection, turning keeps them perpendicular
 // however small that component is.
-pub fn split_toward(basis: [Vector], offset: [F64]) -> (Vector, List<Vector>) {
+fn split_toward(basis: [Vector], offset: [F64]) -> (Vector, List<Vector>) {
   target = vector.near_unit(offset)
   var others = copy basis
   nearest = others.find_max_by(each => dot(each, target).abs()) else panic("the basis is empty")

@@ -31,3 +31,8 @@ test "a large coordinate doesn't hide a small one" {
 test "what's left of a rotation there and back is flat" {
   expect rank([[0.0, 1e-17], [1.0, -6e-17], [0.5, 1.2e-16]]) == 1
 }
+
+test "the rounding of a large coordinate doesn't hide a small one either" {
+  late = 1.7e18 + 256.0  // This is the next F64.
+  expect rank([[1.7e18, 0.0, 0.0], [late, 1.0, 0.0], [late, 0.0, 1.0], [1.7e18, 1.0, 1.0]]) == 2
+}
