@@ -50,10 +50,29 @@ pub fn Outcome.best_effort(self) -> Fit {
   }
 }
 
+// The fit holds every point, and its supporting points are distinct ones of them.
+pub spec fn Fit.is_for(self, points: [List<F64>]) -> Bool {
+  (every point in points { @ellipsoid.contains(point) })
+    and support.are_distinct(@support, points.size)
+}
+
 // Finds an ellipsoid around the points whose volume is at most 1 + `excess` times the smallest. So
 // an excess of 0.01 allows 1% more. The points must all have the same number of coordinates.
 pub fn enclose(points: [List<F64>], excess: F64, max_steps: Size = default_max_steps) -> Outcome
     fails Problem {
+  spec is_well_formed =
+    excess >= 0.0 and points.size > 0 and problem.are_valid(points, points[0].size)
+
+  claim is_well_formed == (succeeds or fails :overflow)
+  claim if succeeds { result.best_effort().is_for(points) }
+  claim if succeeds {
+    (result is :tight(_)) == (result.best_effort().excess_bound <= excess)
+  }
+
+  claim if succeeds { result.best_effort().steps <= max_steps }
+  claim if succeeds and result is :out_of_steps(stopped) { stopped.steps == max_steps }
+  claim terminates
+
   if not excess >= 0.0 { fail :invalid_excess }
   if points.is_empty() { fail :no_points }
   problem.check_vectors(points, points[0].size)
@@ -65,6 +84,8 @@ pub fn enclose(points: [List<F64>], excess: F64, max_steps: Size = default_max_s
   // very thin or distant shape, it may have to leave nearly all of the request to rounding.
   var fit = fit_to(points, flat, edit search, 0.9 * excess, max_steps)
   for share in [0.1, 0.001] {
+    invariant fit.steps == search.steps and search.steps <= max_steps
+
     if fit.excess_bound <= excess or fit.steps == max_steps { break }
     fit = fit_to(points, flat, edit search, share * excess, max_steps)
   }

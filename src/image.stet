@@ -9,6 +9,12 @@ const max_cosine_of_right_angle = 1e-6
 // Returns the image under x => matrix * x + shift. The matrix is a list of rows, one for each
 // coordinate of the image. It needn't be square or invertible.
 pub fn Ellipsoid.transform(self, matrix: [List<F64>], shift: [F64]) -> Ellipsoid fails Problem {
+  spec is_well_formed =
+    problem.are_valid(matrix, @center.size) and problem.are_valid([shift], matrix.size)
+
+  claim is_well_formed == (succeeds or fails :overflow)
+  claim if succeeds { result.dimension() == matrix.size }
+
   problem.check_vectors(matrix, @dimension())
   if shift.size != matrix.size or not vector.is_finite(shift) { fail :invalid_shift }
 

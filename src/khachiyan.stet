@@ -32,6 +32,8 @@ pub fn Balance.gap(self) -> F64 { @gap_at(@outermost()) }
 
 // Shifts weight until the gap is within `goal` or the steps run out, and returns how many it took.
 pub fn Balance.run(edit self, goal: F64, max_steps: Size) -> Size {
+  claim result <= max_steps
+
   for taken in 0..max_steps {
     outermost = @outermost()
     if @gap_at(outermost) <= goal { return taken }

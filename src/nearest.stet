@@ -5,6 +5,9 @@ part of shape
 // Returns the point of the solid ellipsoid that's nearest to `point`, which is `point` itself if
 // it's inside. The answer always passes `contains`.
 pub fn Ellipsoid.nearest_point(self, point: [F64]) -> List<F64> fails Problem {
+  claim if succeeds { @contains(result) }
+  claim problem.are_valid([point], @center.size) == (succeeds or fails :overflow)
+
   problem.check_vectors([copy point], @dimension())
   if @contains(point) { return point }
   if not vector.length(vector.difference(point, @center)).is_finite() { fail :overflow }

@@ -39,6 +39,8 @@ pub fn Search.new(points: [Vector], span: Span) -> Search {
 
 // Returns the points that have weight, in the input's order.
 pub fn Search.support(self) -> List<Support> {
+  claim support.are_distinct(result, @weights.size)
+
   var found = List<Support>()
   for index, weight in @weights {
     if weight > 0.0 { found.push(Support { index, weight }) }
@@ -50,6 +52,8 @@ pub fn Search.support(self) -> List<Support> {
 // Goes on until the weights promise this excess, or as little as rounding lets them, or until the
 // search has taken `max_steps` in all.
 pub fn Search.improve(edit self, excess: F64, max_steps: Size) {
+  claim @steps <= max(old @steps, max_steps)
+
   if @rank == 0 { return }
 
   goal = allowed_gap(@rank, excess)
