@@ -16,6 +16,7 @@ fn expect_sound(outcome: Outcome, points: Points, excess: F64) {
   indexes = fit.support.map(chosen => chosen.index)
   expect Set.of(indexes).size == indexes.size and indexes.all(index => index < points.size)
   expect indexes.size > shape.rank()
+  expect indexes.all(i => indexes.count(j => points[j] == points[i]) == 1)
   expect fit.support.sum(chosen => chosen.weight).is_near(1.0, 1e-12)
 
   expect shape.axes.map(axis => -axis.radius).is_sorted()
