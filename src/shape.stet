@@ -1,12 +1,11 @@
 // An ellipsoid, which may have fewer dimensions than the space that it's in.
 
-import math { tau }
-
 part image, nearest
 
-import ./rounding { Rounding }
+import math { tau }
 import ./axis { Axis, principal_axes, reach, squared_gauge }
 import ./problem { Problem }
+import ./rounding { Rounding }
 import ./span { Span }
 import ./support { Support }
 import ./vector { Vector }
