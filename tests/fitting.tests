@@ -3,7 +3,9 @@
 import ellipsoid { Fit, Outcome }
 import math
 import random { Rng }
+import ./certificate
 import ./samples { Points }
+import ./shapes { any_cloud }
 
 // Checks all that must hold of any outcome.
 fn expect_sound(outcome: Outcome, points: Points, excess: F64) {
@@ -18,6 +20,12 @@ fn expect_sound(outcome: Outcome, points: Points, excess: F64) {
   expect indexes.size > shape.rank()
   expect indexes.all(i => indexes.count(j => points[j] == points[i]) == 1)
   expect fit.support.sum(chosen => chosen.weight).is_near(1.0, 1e-12)
+  expect fit.support.all(chosen => chosen.weight > 0.0)
+
+  // The support justifies the bound, and wouldn't justify one that's noticeably lower.
+  ratio = certificate.volume_ratio(fit, points)
+  expect ratio.is_within(fit.excess_bound)
+  expect 1.0 + fit.excess_bound <= max(ratio.root(), 1.0) * (1.0 + 1e-12)
 
   expect shape.axes.map(axis => -axis.radius).is_sorted()
   frame = shape.axes + shape.normals
@@ -101,6 +109,9 @@ test "a reasonable request is met" (solid: Solid, seed: u32) {
   fit = sound_fit(points, excess, 10_000)
   expect fit.excess_bound <= excess
   expect 1.0 - 1e-10 <= radius_product(fit) / smallest <= 1.0 + excess
+
+  // The other tests trust the certificate, so it mustn't understate an excess that's known.
+  expect radius_product(fit) / smallest <= certificate.volume_ratio(fit, points).root() + 1e-14
 }
 
 test "flat data gets the same fit as it would in its own space" (solid: Solid, seed: u32) {
@@ -126,6 +137,20 @@ test "the supporting points alone need nearly as large an ellipsoid" (seed: u32)
   alone = sound_fit(fit.support.map(chosen => points[chosen.index]), 1e-4, 100_000)
   expect fit.excess_bound <= 1e-4
   expect fit.ellipsoid.volume() <= alone.ellipsoid.volume() * (1.0 + 1e-4)
+}
+
+test "the support justifies the bound for irregular, thin, flat and distant data" (seed: u32) {
+  var rng = random.new(seed)
+  points = any_cloud(edit rng)
+  max_steps = if rng.chance(0.3) { rng.below(5) } else { 1000 }
+  _ = sound_fit(points, (10.0).powi(-rng.below(16)), max_steps)
+}
+
+test "the support justifies the bound in ten dimensions" {
+  var rng = random.new(4)
+  spreads = List.filled_by(10, i => (10.0).powi(-i))
+  fit = sound_fit(samples.tilted(edit rng, 1000, spreads, 100.0), 1e-3, each(0, 20, 10_000))
+  expect fit.ellipsoid.rank() == 10
 }
 
 test "data at the edge of being flat gets a sound fit" (seed: u32) {
