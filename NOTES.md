@@ -18,12 +18,15 @@
 5. The supporting points are distinct indexes into my input.
 6. A projection or an affine image still holds the images of my points.
 7. Input that has no answer is refused with a reason. I never get a shape with a NaN or an infinity.
+8. I'm told that precision ran out only when more steps couldn't improve the weights.
 
 ## Other rules
 - In d dimensions, a direction is flat if the spread along it is within about 4 d rounding errors of
   the coordinates that it involves, plus as many of the data's width.
 - Of points that are equal, at most one is a supporting point.
 - One distinct point gets rank 0, a bound of 0 and a `volume_in_flat()` of 1, so it's always tight.
+- What rounding costs a fit is partly luck. So close to that limit, one request may get
+  `:out_of_precision` though a stricter one happens to be met.
 - An infinite excess accepts the first ellipsoid that's found.
 - Each image or projection is padded for rounding, so even the identity map grows a shape slightly,
   and an axis no longer than that rounding becomes a normal. A fit's bound isn't carried to an image.

@@ -81,9 +81,10 @@ pub fn enclose(points: [List<F64>], excess: F64, max_steps: Size = default_max_s
   var search = Search(points, flat)
 
   // Rounding the center and axes costs some volume, so the search aims under the request. For a
-  // very thin or distant shape, it may have to leave nearly all of the request to rounding.
+  // very thin or distant shape, it may have to leave nearly all of the request to rounding. The
+  // last try leaves all of it, since rounding can't be blamed while the weights can still improve.
   var fit = fit_to(points, flat, edit search, 0.9 * excess, max_steps)
-  for share in [0.1, 0.001] {
+  for share in [0.1, 0.001, 0.0] {
     invariant fit.steps == search.steps and search.steps <= max_steps
 
     if fit.excess_bound <= excess or fit.steps == max_steps { break }

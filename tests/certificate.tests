@@ -27,6 +27,21 @@ pub fn volume_ratio(fit: Fit, points: Points) -> SquaredRatio {
   SquaredRatio { above, below: Exact(F64(rank)).pow(rank).times(exact.determinant(sums)) }
 }
 
+// Returns how far the highest leverage is above k + 1. It's 0 just when no weights are better.
+pub fn gap(fit: Fit, points: Points) -> F64 {
+  sums = moments(fit, points)
+  before = exact.determinant(sums)
+  var highest = 0.0
+  for point in points {
+    // Giving a point the total weight again multiplies the determinant by 1 + its leverage.
+    var raised = copy sums
+    add_moment(edit raised, lifted(fit.ellipsoid, point), sums[0][0])
+    highest = max(highest, exact.determinant(raised).minus(before).ratio_to(before))
+  }
+
+  highest - F64(sums.size)
+}
+
 // The determinant of this matrix is det S, times the total weight to the power k + 1.
 fn moments(fit: Fit, points: Points) -> List<List<Exact>> {
   size = fit.ellipsoid.rank() + 1
