@@ -73,6 +73,11 @@ pub fn enclose(points: [List<F64>], excess: F64, max_steps: Size = default_max_s
   claim if succeeds and result is :out_of_steps(stopped) { stopped.steps == max_steps }
   claim terminates
 
+  // A search that aims at no excess, and stops with steps left, has found the best weights.
+  claim if succeeds and result is :out_of_precision(stopped) {
+    stopped.steps < max_steps and last Search.improve(excess: 0.0) returned _
+  }
+
   if not excess >= 0.0 { fail :invalid_excess }
   if points.is_empty() { fail :no_points }
   problem.check_vectors(points, points[0].size)
@@ -84,11 +89,13 @@ pub fn enclose(points: [List<F64>], excess: F64, max_steps: Size = default_max_s
   // very thin or distant shape, it may have to leave nearly all of the request to rounding. The
   // last try leaves all of it, since rounding can't be blamed while the weights can still improve.
   var fit = fit_to(points, flat, edit search, 0.9 * excess, max_steps)
-  for share in [0.1, 0.001, 0.0] {
+  aims = [0.1 * excess, 0.001 * excess, 0.0]
+  for tried, aim in aims {
     invariant fit.steps == search.steps and search.steps <= max_steps
+    invariant if tried == aims.size { last Search.improve(excess: 0.0) returned _ }
 
     if fit.excess_bound <= excess or fit.steps == max_steps { break }
-    fit = fit_to(points, flat, edit search, share * excess, max_steps)
+    fit = fit_to(points, flat, edit search, aim, max_steps)
   }
 
   if fit.excess_bound <= excess { return :tight(fit) }

@@ -53,6 +53,7 @@ pub fn Search.support(self) -> List<Support> {
 // search has taken `max_steps` in all.
 pub fn Search.improve(edit self, excess: F64, max_steps: Size) {
   claim @steps <= max(old @steps, max_steps)
+  claim @steps >= max_steps or @has_reached(excess)
 
   if @rank == 0 { return }
 
@@ -60,16 +61,25 @@ pub fn Search.improve(edit self, excess: F64, max_steps: Size) {
   while @steps < max_steps {
     @whiten()
     chosen = @shortlist()
-    var balance =
-      Balance(chosen.map(index => copy @point(index)), chosen.map(index => @weights[index]))
+    var balance = @balance_of(chosen)
+    if balance.gap() <= goal { return }
 
     // The shortlist may lack points that matter, so it's not worth balancing it all the way.
     taken = balance.run(max(goal, balance.gap() / 10.0), min(steps_per_round, max_steps - @steps))
-    if taken == 0 { return }
+    if taken == 0 { panic("a round that had a gap to close took no step") }
 
     for i, index in chosen { @weights[index] = balance.weights[i] }
     @steps += taken
   }
+}
+
+// The gap, as a fresh round would find it, is small enough for this excess or is lost in rounding.
+pub fn Search.has_reached(self, excess: F64) -> Bool {
+  @rank == 0 or @balance_of(@shortlist()).gap() <= allowed_gap(@rank, excess)
+}
+
+fn Search.balance_of(self, chosen: [Size]) -> Balance {
+  Balance(chosen.map(index => copy @point(index)), chosen.map(index => @weights[index]))
 }
 
 // A gap g in k dimensions bounds the ratio of volumes by (1 + g / k)^(k / 2).
