@@ -17,7 +17,10 @@ pub fn Ellipsoid.transform(self, matrix: [List<F64>], shift: [F64]) -> Ellipsoid
 
   problem.check_vectors(matrix, @dimension())
   if shift.size != matrix.size or not vector.is_finite(shift) { fail :invalid_shift }
+  @image(matrix, shift)
+}
 
+fn Ellipsoid.image(self, matrix: [Vector], shift: [F64]) -> Ellipsoid fails Problem {
   center = List.filled_by(matrix.size, i => vector.dot(matrix[i], @center) + shift[i])
   body = mapped_generators(@axes, matrix)
   margin = mapped_generators(@normals, matrix)
@@ -43,9 +46,18 @@ pub fn Ellipsoid.transform(self, matrix: [List<F64>], shift: [F64]) -> Ellipsoid
 // Returns the shadow on the subspace that some perpendicular directions span. It has a coordinate
 // for each direction, which is the distance along it, so their lengths don't matter.
 pub fn Ellipsoid.project(self, directions: [List<F64>]) -> Ellipsoid fails Problem {
+  spec is_well_formed =
+    problem.are_valid(directions, @center.size) and are_perpendicular(directions, directions.size)
+
+  claim is_well_formed == (succeeds or fails :overflow)
+  claim if succeeds { result.center.size == directions.size }
+
   problem.check_vectors(directions, @dimension())
   var units = List<Vector>()
   for index, direction in directions {
+    invariant units.size == index and are_perpendicular(directions, index)
+    invariant every i in 0..index { identical(vector.unit(directions[i]), some(units[i])) }
+
     unit = vector.unit(direction) else fail :zero_direction(index)
 
     // Oblique coordinates would distort the shadow's axes and volume.
@@ -56,11 +68,27 @@ pub fn Ellipsoid.project(self, directions: [List<F64>]) -> Ellipsoid fails Probl
     units.push(unit)
   }
 
-  @transform(units, List.filled(units.size, 0.0))
+  @image(units, List.filled(units.size, 0.0))
+}
+
+// None of the first `count` directions is zero, and no two are further from a right angle than
+// NOTES.md allows.
+spec fn are_perpendicular(directions: [List<F64>], count: Int) -> Bool {
+  every i in 0..count {
+    vector.unit(directions[i]) is some(later) and every j in 0..i {
+      vector.unit(directions[j]) is some(earlier) and not vector.dot(earlier, later).abs() > 1e-6
+    }
+  }
 }
 
 // Returns the lowest and highest distance from zero that the ellipsoid reaches along a direction.
 pub fn Ellipsoid.extent(self, direction: [F64]) -> (F64, F64) fails Problem {
+  spec is_well_formed =
+    problem.are_valid([direction], @center.size) and vector.unit(direction) is not none
+
+  claim is_well_formed == (succeeds or fails :overflow)
+  claim if succeeds { result.0.is_finite() and result.1.is_finite() }
+
   shadow = @project([copy direction])
   radius = shadow.longest_radius()
   (low, high) = (shadow.center[0] - radius, shadow.center[0] + radius)

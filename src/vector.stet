@@ -49,9 +49,14 @@ pub fn near_unit(a: [F64]) -> Vector {
 
 // Returns the vector of length 1 that points the same way, or none for a vector of zeros.
 pub fn unit(a: [F64]) -> Vector? {
+  claim never panics
+  claim (result is none) == a.all(x => x == 0.0)
+
+  if a.all(x => x == 0.0) { return none }
+
   near = near_unit(a)
   size = length(near)
-  if size == 0.0 { none } else { near.map(x => x / size) }
+  near.map(x => x / size)
 }
 
 pub fn add_scaled(edit total: [F64], a: [F64], factor: F64) {

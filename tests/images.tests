@@ -113,11 +113,42 @@ test "any finite map gives an image that holds the points, unless it overflows" 
   expect samples.mapped(points, matrix, shift).all(point => image.contains(point))
 }
 
+test "directions may be up to 1e-6 from a right angle, on either side and at any length" {
+  (side, length) = (each(1.0, -1.0), each(1e-300, 1.0, 1e300))
+  shape = tilted_ellipse()
+  expect shape.project([[3.0, 0.0], [side * 0.99e-6 * length, length]]).rank() == 2
+  expect shape.project([[3.0, 0.0], [side * 1.01e-6 * length, length]]) fails :not_perpendicular(1)
+  expect shape.project([[3.0, 0.0], [side * length, 0.0]]) fails :not_perpendicular(1)
+}
+
+test "an extent is finite or refused, however near the largest F64 it ends" {
+  side = each(1.0, -1.0)
+  var refused = 0
+  for step in 0..40 {
+    end = F64.max_value() * (1.0 - F64(step) * F64.epsilon())
+    segment = around([[0.5 * end], [end]])
+    _ = segment.project([[side]]) catch :overflow { continue }
+    (low, high) = segment.extent([side]) catch :overflow {
+      refused += 1
+      continue
+    }
+
+    expect -F64.infinity() < low <= side * end <= high < F64.infinity()
+  }
+
+  // Just a few of these have a shadow whose center and radius fit, but whose sum doesn't.
+  expect 0 < refused < 20
+}
+
 expect tilted_ellipse().transform([[1.0, 0.0], [1.0]], [0.0, 0.0]) fails :wrong_dimension(1)
 expect tilted_ellipse().transform([[F64.nan(), 0.0]], [0.0]) fails :not_finite(0)
 expect tilted_ellipse().transform([[1.0, 0.0]], [0.0, 0.0]) fails :invalid_shift
 expect tilted_ellipse().transform([[1.0, 0.0]], [F64.nan()]) fails :invalid_shift
 expect tilted_ellipse().transform([[1e308, 0.0]], [0.0]) fails :overflow
 expect tilted_ellipse().project([[1.0, 0.0], [1.0, 1.0]]) fails :not_perpendicular(1)
+expect tilted_ellipse().project([[1.0, 0.0], [0.0, 1.0], [1.0, 0.0]]) fails :not_perpendicular(2)
+expect tilted_ellipse().project([[1.0, 0.0], [0.0, -0.0]]) fails :zero_direction(1)
+expect tilted_ellipse().project([[1.0, 0.0], [0.0, F64.infinity()]]) fails :not_finite(1)
+expect tilted_ellipse().project([]).dimension() == 0
 expect tilted_ellipse().extent([0.0, 0.0]) fails :zero_direction(0)
 expect tilted_ellipse().extent([1.0]) fails :wrong_dimension(0)
