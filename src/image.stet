@@ -122,12 +122,13 @@ fn padded(axes: [Axis], slip: fn([F64]) -> F64) -> List<Axis> {
   // The moves fill a box, and these are the radii of the ellipsoid through its corners.
   pads = axes.map(each => F64(axes.size).sqrt() * slip(each.direction))
   ratios = List.filled_by(axes.size, i => pads[i] / axes[i].radius)
-  (some(lowest), some(highest)) = (ratios.min(), ratios.max()) else return []
+  (some(highest), some(widest), some(longest)) =
+    (ratios.max(), pads.max(), axes.map(each => each.radius).max()) else return []
 
   // For any t > 0, the sum of the two ellipsoids fits in radii of sqrt((1 + t) (r^2 + pad^2 / t)).
-  // The highest ratio is about the best t for the volume. The cube root keeps an axis that has all
-  // but vanished from making the long ones much longer.
-  t = min(min(highest, lowest.cbrt()), 1.0)
+  // The highest ratio is about the best t for the volume. The square root keeps a thin axis from
+  // lengthening the others by more than sqrt(widest * longest).
+  t = min(min(highest, (widest / longest).sqrt()), 1.0)
   List.filled_by(axes.size, i => {
     Axis { ..axes[i], radius: (1.0 + t).sqrt() * axes[i].radius.hypot(pads[i] / t.sqrt()) }
   })

@@ -35,8 +35,8 @@ test "a shape that's seen almost edge on keeps its length" {
   squash = (10.0).pow(-F64(each(20..36)) / 2.0)
   image = tilted_ellipse().transform([[0.6, 0.8], [-0.8 * squash, 0.6 * squash]], [0.0, 0.0])
 
-  // The padding is 3e-14 of this axis, which may grow by half the cube root of that.
-  expect 10.0 <= image.axes[0].radius <= 10.0 * (1.0 + 1.6e-5)
+  // The padding is 3e-14 of this axis, which may grow by half the square root of that.
+  expect 10.0 <= image.axes[0].radius <= 10.0 * (1.0 + 1e-7)
 }
 
 test "an image holds the images of the points" (seed: u32) {

@@ -1,0 +1,143 @@
+// Checks that an image is padded enough for rounding, and by no more than README.md says.
+
+import ellipsoid { Axis, Ellipsoid }
+import math
+import random { Rng }
+import ./samples { Points }
+import ./shapes { any_cloud, around }
+
+data AffineMap { matrix: Points, shift: List<F64> }
+
+// Returns a map that may leave coordinates apart, stretch them unevenly, or cancel the center.
+fn any_map(edit rng: Rng, shape: Ellipsoid) -> AffineMap {
+  is_diagonal = rng.chance(0.3)
+  matrix = List.filled_by(rng.between(1, 5), i => {
+    scale = if rng.chance(0.7) { 1.0 } else { (10.0).powi(rng.between(-17, 17)) }
+    List.filled_by(shape.dimension(), j => if is_diagonal and i != j {
+      0.0
+    } else {
+      scale * rng.normal()
+    })
+  })
+
+  far = longest_radius(shape) * (10.0).powi(rng.below(16))
+  shift = matrix.map(row => [0.0, far, -math.dot(row, shape.center)][rng.below(3)])
+  AffineMap { matrix, shift }
+}
+
+fn longest_radius(shape: Ellipsoid) -> F64 {
+  (shape.axes + shape.normals).map(axis => axis.radius).max() else 0.0
+}
+
+// Returns how far the unpadded image of some axes reaches from its center along a unit vector.
+fn AffineMap.reach(self, axes: [Axis], direction: [F64]) -> F64 {
+  var total = 0.0
+  for axis in axes {
+    mapped = @matrix.map(row => math.exact_dot(row, axis.direction))
+    total = total.hypot(axis.radius * math.exact_dot(mapped, direction))
+  }
+
+  total
+}
+
+// This is README.md's `e`.
+fn AffineMap.allowance(self, shape: Ellipsoid) -> F64 {
+  sizes = shape.center.map(x => x.abs() + longest_radius(shape))
+  var largest = 0.0, stretch = 0.0
+  for i, row in @matrix {
+    largest = max(largest, math.dot(row.map(x => x.abs()), sizes) + @shift[i].abs())
+    for x in row { stretch = stretch.hypot(x) }
+  }
+
+  (m, n) = (F64(@matrix.size), F64(shape.dimension()))
+  thickness = shape.normals.map(normal => normal.radius).max() else 0.0
+  m * (2e-15 * (m + n) * largest + stretch * thickness)
+}
+
+// Returns the factor by which the identity map lengthens each axis of an upright ellipse.
+fn growth_in_place(x: F64, y: F64, long: F64, short: F64) -> (F64, F64) {
+  shape = around([[x + long, y], [x - long, y], [x, y + short], [x, y - short]])
+  image = shape.transform([[1.0, 0.0], [0.0, 1.0]], [0.0, 0.0])
+  (image.axes[0].radius / shape.axes[0].radius, image.axes[1].radius / shape.axes[1].radius)
+}
+
+test "a thin ellipse at map coordinates grows as README.md says" {
+  (long, short) = growth_in_place(500_000.0, 5_400_000.0, 1.0, 1e-5)
+  expect 1.0 <= long <= 1.0001 and 1.0 <= short <= 1.03
+}
+
+test "a round ellipse with one large coordinate grows only by that coordinate's rounding" {
+  (long, short) = growth_in_place(1e12, 0.0, 1.0, 0.99)
+  expect 1.0 <= long <= 1.01 and 1.0 <= short <= 1.01
+}
+
+test "an image is the true one, with no more padding than README.md allows" (seed: u32) {
+  var rng = random.new(seed)
+  var shape = around(any_cloud(edit rng))
+  for _ in 0..3 {
+    map = any_map(edit rng, shape)
+    image = shape.transform(map.matrix, map.shift)
+    allowance = map.allowance(shape)
+    center = samples.mapped([copy shape.center], map.matrix, map.shift)[0]
+    for i, x in center { expect image.center[i].is_near(x, allowance) }
+
+    radii = image.axes.map(axis => map.reach(shape.axes, axis.direction))
+    (shortest, longest) = (radii.min() else 0.0, radii.max() else 0.0)
+    thin_below = allowance.sqrt() * longest.sqrt()
+    for i, radius in radii {
+      limit = if shortest < thin_below {
+        1.5 * allowance + thin_below
+      } else {
+        radius * (allowance / shortest)
+      }
+
+      expect radius <= image.axes[i].radius <= radius + limit
+    }
+
+    expect image.normals.all(normal => normal.radius <= 4.0 * allowance)
+    shape = image
+  }
+}
+
+test "an extent is the true one, to within rounding" (seed: u32) {
+  var rng = random.new(seed)
+  shape = around(any_cloud(edit rng))
+  direction = samples.gaussian(edit rng, 1, shape.dimension())[0]
+  map = AffineMap { matrix: [samples.unit(direction)], shift: [0.0] }
+  (middle, reach) = (math.exact_dot(map.matrix[0], shape.center), map.reach(shape.axes, [1.0]))
+  (low, high) = shape.extent(direction)
+  limit = 4.0 * map.allowance(shape)
+  expect middle - reach - limit <= low <= middle - reach
+  expect middle + reach <= high <= middle + reach + limit
+}
+
+// Returns a point that's as far out as `contains` allows, both along the flat and across it.
+fn edge_point(edit rng: Rng, shape: Ellipsoid) -> List<F64> {
+  along = samples.unit(shape.axes.map(_ => rng.normal()))
+  across = samples.unit(shape.normals.map(_ => rng.normal()))
+  (shares, frame) = (along + across, shape.axes + shape.normals)
+  var offset = shape.center.map(_ => 0.0)
+  for i, axis in frame {
+    for j, x in axis.direction { offset[j] += shares[i] * axis.radius * x }
+  }
+
+  for exponent in -54..0 {
+    point =
+      List.filled_by(offset.size, j => shape.center[j] + (1.0 - (1.0).ldexp(exponent)) * offset[j])
+    if shape.contains(point) { return point }
+  }
+
+  shape.center
+}
+
+test "an image holds the images of points at the very edge of the original" (seed: u32) {
+  var rng = random.new(seed)
+  var shape = around(any_cloud(edit rng))
+  for _ in 0..3 {
+    map = any_map(edit rng, shape)
+    image = shape.transform(map.matrix, map.shift)
+    points = List.filled_by(10, _ => edge_point(edit rng, shape))
+    expect samples.mapped(points, map.matrix, map.shift).all(point => image.contains(point))
+    shape = image
+  }
+}
