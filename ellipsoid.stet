@@ -50,10 +50,11 @@ pub fn Outcome.best_effort(self) -> Fit {
   }
 }
 
-// The fit holds every point, and its supporting points are distinct ones of them.
+// The fit holds every point, and its supporting points are distinct ones of them that have weight.
 pub spec fn Fit.is_for(self, points: [List<F64>]) -> Bool {
   (every point in points { @ellipsoid.contains(point) })
     and support.are_distinct(@support, points.size)
+    and (every each in @support { each.weight > 0.0 })
 }
 
 // Finds an ellipsoid around the points whose volume is at most 1 + `excess` times the smallest. So

@@ -40,6 +40,7 @@ pub fn Search.new(points: [Vector], span: Span) -> Search {
 // Returns the points that have weight, in the input's order.
 pub fn Search.support(self) -> List<Support> {
   claim support.are_distinct(result, @weights.size)
+  claim every each in result { each.weight > 0.0 }
 
   var found = List<Support>()
   for index, weight in @weights {

@@ -124,5 +124,9 @@ fn assemble(take center: Vector, take axes: List<Axis>, take normals: List<Axis>
 }
 
 fn are_finite(axes: [Axis]) -> Bool {
+  claim result == every each in axes {
+    each.radius.is_finite() and every x in each.direction { x.is_finite() }
+  }
+
   axes.all(each => each.radius.is_finite() and vector.is_finite(each.direction))
 }

@@ -79,4 +79,8 @@ pub fn standard_basis(dimension: Size) -> List<Vector> {
   List.filled_by(dimension, i => List.filled_by(dimension, j => if i == j { 1.0 } else { 0.0 }))
 }
 
-pub fn is_finite(a: [F64]) -> Bool { a.all(x => x.is_finite()) }
+pub fn is_finite(a: [F64]) -> Bool {
+  claim result == every x in a { x.is_finite() }
+
+  a.all(x => x.is_finite())
+}
