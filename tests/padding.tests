@@ -113,17 +113,11 @@ test "an extent is the true one, to within rounding" (seed: u32) {
 
 // Returns a point that's as far out as `contains` allows, both along the flat and across it.
 fn edge_point(edit rng: Rng, shape: Ellipsoid) -> List<F64> {
-  along = samples.unit(shape.axes.map(_ => rng.normal()))
-  across = samples.unit(shape.normals.map(_ => rng.normal()))
-  (shares, frame) = (along + across, shape.axes + shape.normals)
-  var offset = shape.center.map(_ => 0.0)
-  for i, axis in frame {
-    for j, x in axis.direction { offset[j] += shares[i] * axis.radius * x }
-  }
-
+  along = shapes.any_shares(edit rng, shape.axes)
+  across = shapes.any_shares(edit rng, shape.normals)
   for exponent in -54..0 {
-    point =
-      List.filled_by(offset.size, j => shape.center[j] + (1.0 - (1.0).ldexp(exponent)) * offset[j])
+    scale = 1.0 - (1.0).ldexp(exponent)
+    point = shapes.point_at(shape.center, shape.axes + shape.normals, along + across, scale)
     if shape.contains(point) { return point }
   }
 

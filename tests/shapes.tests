@@ -1,6 +1,6 @@
 // Makes ellipsoids for the tests.
 
-import ellipsoid { Ellipsoid }
+import ellipsoid { Axis, Ellipsoid }
 import random { Rng }
 import ./samples { Points }
 
@@ -21,4 +21,19 @@ pub fn any_cloud(edit rng: Rng) -> Points {
     _ => size * [1.0, (10.0).pow(-17.0 * rng.float()), 0.0][rng.below(3)],
   )
   samples.tilted(edit rng, rng.between(1, 12), spreads, size * (10.0).powi(rng.between(-3, 15)))
+}
+
+// Returns how far along each axis, in radii, a random point on their boundary is.
+pub fn any_shares(edit rng: Rng, axes: [Axis]) -> List<F64> {
+  samples.unit(axes.map(_ => rng.normal()))
+}
+
+// Returns the point that's `scale * shares[i]` radii from the center along each axis.
+pub fn point_at(center: [F64], axes: [Axis], shares: [F64], scale: F64) -> List<F64> {
+  var offset = center.map(_ => 0.0)
+  for i, axis in axes {
+    for j, x in axis.direction { offset[j] += shares[i] * axis.radius * x }
+  }
+
+  List.filled_by(center.size, j => center[j] + scale * offset[j])
 }
