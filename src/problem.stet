@@ -33,6 +33,10 @@ pub spec fn are_valid(vectors: [List<F64>], dimension: Int) -> Bool {
 // Fails at the first vector that isn't finite, or isn't of this dimension.
 pub fn check_vectors(vectors: [List<F64>], dimension: Size) fails Problem {
   claim succeeds == are_valid(vectors, dimension)
+  claim if fails :wrong_dimension(at) { at < vectors.size and vectors[at].size != dimension }
+  claim if fails :not_finite(at) {
+    at < vectors.size and vectors[at].any(x => not x.is_finite())
+  }
 
   for index, each in vectors {
     if each.size != dimension { fail :wrong_dimension(index) }
