@@ -18,3 +18,13 @@ test "the best weights leave no excess, and worse ones leave what geometry says"
 
 expect 2.0 <= bound_from_first(2, [[0.0, 0.0], [1.0, 1.0], [2.0, 2.0]]) < 2.0 + 1e-12
 expect bound_from_first(1, [[4.0, 5.0]]) == 0.0
+
+test "weights that are too heavy, or that don't span the shape, can't lower the bound" {
+  points: List<Vector> = [[0.0], [1.0], [2.0]]
+  flat = Span.of(points) else panic("the points are close together")
+  halves = List.filled_by(2, index => Support { index, weight: 0.5 })
+  segment = shape.around(points, flat, halves)
+  heavy = halves.map(half => Support { ..half, weight: 4.0 })
+  expect excess_bound(segment, points, heavy) == excess_bound(segment, points, halves)
+  expect excess_bound(segment, points, halves[..1]) == F64.infinity()
+}

@@ -32,3 +32,18 @@ test "unit balls have their known volumes" {
     expect unit_ball_volume(dimension).is_near(volume, 1e-10)
   }
 }
+
+fn upright_volume(radii: [F64]) -> F64 {
+  basis = vector.standard_basis(radii.size)
+  axes = List.filled_by(radii.size, i => Axis { direction: basis[i], radius: radii[i] })
+  assemble(radii.map(_ => 0.0), axes, []).volume()
+}
+
+test "a volume is infinite or 0 only if it's beyond the range of an F64" {
+  expect (upright_volume([1e200, 1e200, 1e-300]) / 1e100).is_near(4.18879020479, 1e-10)
+  expect upright_volume([1e200, 1e200]) == F64.infinity()
+  expect upright_volume([1e-200, 1e-200]) == 0.0
+
+  // Its power of two is out of range, but the whole product isn't.
+  expect (upright_volume([7e153, 7e153]) / 49e306).is_near(math.pi, 1e-14)
+}

@@ -36,3 +36,11 @@ test "the rounding of a large coordinate doesn't hide a small one either" {
   late = 1.7e18 + 256.0  // This is the next F64.
   expect rank([[1.7e18, 0.0, 0.0], [late, 1.0, 0.0], [late, 0.0, 1.0], [1.7e18, 1.0, 1.0]]) == 2
 }
+
+test "data is flat up to 4 rounding errors for each dimension, of its place and of its width" {
+  (dimension, place) = (each(2, 3, 8), each(0.0, 1024.0))
+  limit = 4.0 * F64(dimension) * F64.epsilon() * (place + 2.0)
+  (share, expected) = each((0.9, 1), (-0.9, 1), (1.1, 2), (-1.1, 2))
+  bent: List<Vector> = [[2.0, place], [0.0, place], [1.0, place + share * limit]]
+  expect rank(bent.map(point => point + List.filled(dimension - 2, 0.0))) == expected
+}

@@ -135,3 +135,12 @@ test "an image holds the images of points at the very edge of the original" (see
     shape = image
   }
 }
+
+test "a needle through zero that's seen end on holds its points, though their terms cancel" {
+  needle = around([[0.6, 0.8], [-0.6, -0.8], [-0.8e-14, 0.6e-14], [0.8e-14, -0.6e-14]])
+  matrix: Points = [[-2.4, 1.8]]
+  image = needle.transform(matrix, [0.0])
+  var rng = random.new(5)
+  points = List.filled_by(2000, _ => edge_point(edit rng, needle))
+  expect samples.mapped(points, matrix, [0.0]).all(point => image.contains(point))
+}
