@@ -9,6 +9,9 @@
   with measurement noise gets a thin ellipsoid of full dimension.
 - **What is the "excess" of flat data,** whose volume is 0? It's measured inside the flat: by length
   on a line, by area on a plane, and so on.
+- **Should a very thin image keep its length or its volume?** Padding it for rounding has to cost
+  one of them. The package favors length, so a shape that's nearly as thin as its rounding can get
+  thousands of times as wide.
 
 ## Rules that must always hold
 1. Every point that I gave passes the result's own containment test, even if the search stopped early.
@@ -16,8 +19,10 @@
 3. The bound is true: no ellipsoid around my points is smaller than it says.
 4. Flat data gets an ellipsoid of lower dimension, and data that's merely thin doesn't.
 5. The supporting points are distinct indexes into my input.
-6. A projection or an affine image still holds the images of my points.
-7. Input that has no answer is refused with a reason. I never get a shape with a NaN or an infinity.
+6. A projection or an affine image still holds the images of my points, and is padded by no more
+   than README.md says.
+7. Input that has no answer is refused with a reason. I never get a shape or an extent with a NaN
+   or an infinity.
 8. I'm told that precision ran out only when more steps couldn't improve the weights.
 
 ## Other rules
@@ -28,7 +33,7 @@
 - What rounding costs a fit is partly luck. So close to that limit, one request may get
   `:out_of_precision` though a stricter one happens to be met.
 - An infinite excess accepts the first ellipsoid that's found.
-- Each image or projection is padded for rounding, so even the identity map grows a shape slightly,
+- Each image or projection is padded for rounding, so even the identity map grows a shape,
   and an axis no longer than that rounding becomes a normal. A fit's bound isn't carried to an image.
 - Directions count as perpendicular if the cosine between them is within 1e-6 of 0.
 - A volume beyond the range of an F64 is reported as infinity or 0. The bound doesn't depend on it.
