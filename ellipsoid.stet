@@ -76,7 +76,7 @@ pub fn enclose(points: [List<F64>], excess: F64, max_steps: Size = default_max_s
 
   // A search that aims at no excess, and stops with steps left, has found the best weights.
   claim if succeeds and result is :out_of_precision(stopped) {
-    stopped.steps < max_steps and last Search.improve(excess: 0.0) returned _
+    stopped.steps < max_steps and last Search.improve(excess: 0.0, max_steps: max_steps) returned _
   }
 
   if not excess >= 0.0 { fail :invalid_excess }
@@ -93,7 +93,9 @@ pub fn enclose(points: [List<F64>], excess: F64, max_steps: Size = default_max_s
   aims = [0.1 * excess, 0.001 * excess, 0.0]
   for tried, aim in aims {
     invariant fit.steps == search.steps and search.steps <= max_steps
-    invariant if tried == aims.size { last Search.improve(excess: 0.0) returned _ }
+    invariant if tried == aims.size {
+      last Search.improve(excess: 0.0, max_steps: max_steps) returned _
+    }
 
     if fit.excess_bound <= excess or fit.steps == max_steps { break }
     fit = fit_to(points, flat, edit search, aim, max_steps)
