@@ -1,5 +1,7 @@
 // Checks that a fit has just as many dimensions as its data.
 
+import math
+import random
 import ./samples { Points }
 import ./shapes { around }
 
@@ -16,4 +18,24 @@ test "a timed track keeps its width, whichever way it heads" {
 
   shape = around(points[..3])
   expect shape.rank() == 2 and not shape.contains(points[3])
+}
+
+test "coordinates that follow from the others keep the rank, however large they are" (seed: u32) {
+  var rng = random.new(seed)
+  spreads = List.filled_by(
+    rng.between(1, 5),
+    _ => [1.0, (10.0).pow(-10.0 * rng.float()), 0.0][rng.below(3)],
+  )
+  plain = samples.tilted(edit rng, 20, spreads, 0.0)
+
+  var points = copy plain
+  for _ in 0..rng.between(1, 3) {
+    // The largest starts absorb the rest of the sum, and so give a coordinate that never changes.
+    start = (10.0).pow(rng.float() * if rng.chance(0.8) { 17.0 } else { 300.0 })
+    slopes = spreads.map(_ => rng.normal())
+    place = rng.between(0, points[0].size)
+    for i, point in plain { points[i].insert(place, start + math.dot(slopes, point)) }
+  }
+
+  expect around(points).rank() == spreads.count(spread => spread > 0.0)
 }
