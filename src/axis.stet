@@ -36,11 +36,12 @@ pub fn reach(generators: [Vector], direction: [F64]) -> F64 {
 // 1e-8 of the longest would be lost to rounding.
 pub fn principal_axes(generators: [Vector], take basis: List<Vector>) -> List<Axis> {
   // Each row has the generators' components along one direction, scaled so that they can be
-  // squared.
-  scale = vector.longest(generators)
+  // squared. The scale comes from the rows, since a generator may be far longer than its
+  // projection.
+  components = basis.map(direction => generators.map(generator => dot(generator, direction)))
+  scale = vector.longest(components)
   if scale > 0.0 {
-    var rows =
-      basis.map(direction => generators.map(generator => dot(generator, direction) / scale))
+    var rows = components.map(row => row.map(x => x / scale))
     for _ in 0..max_sweeps {
       if not sweep(edit rows, edit basis) { break }
     }

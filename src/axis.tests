@@ -16,6 +16,12 @@ test "a thin tilted axis keeps its length" {
   expect found[0].is_near(1e-11, 1e-18)
 }
 
+test "a generator that's outside the basis changes nothing, however long it is" {
+  generators: List<Vector> = [[1.0, 0.0, 0.0], [1.0, 1.0, 0.0], [0.0, 0.0, each(1.0, 1e300)]]
+  found = principal_axes(generators, [[1.0, 0.0, 0.0], [0.0, 1.0, 0.0]]).map(axis => axis.radius)
+  expect found.sorted()[0].is_near(0.618033988749895, 1e-14)
+}
+
 expect radii([], 2) == [0.0, 0.0]
 expect radii([[0.0, 0.0]], 2) == [0.0, 0.0]
 

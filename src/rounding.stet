@@ -1,5 +1,8 @@
 // Estimates of how far rounding may have moved a point.
 
+import ./axis { principal_axes }
+import ./vector { Vector }
+
 // `errors` has a distance for each coordinate, and `floor` is one that applies in every direction.
 pub type Rounding { errors: List<F64>, floor: F64 }
 
@@ -25,6 +28,15 @@ pub fn Rounding.along(self, direction: [F64]) -> F64 {
 // Returns whether rounding alone could explain a distance along a unit vector.
 pub fn Rounding.hides(self, distance: F64, direction: [F64]) -> Bool {
   distance <= @along(direction)
+}
+
+// Turns an orthonormal basis to the axes of the rounding. If rounding hides a spread along each of
+// those, it explains the spread along any mix of them too. In another basis, several vectors can
+// share one large coordinate's error, and so hide a mix of them in which that error cancels.
+pub fn Rounding.aligned(self, basis: [Vector]) -> List<Vector> {
+  var moves = vector.standard_basis(@errors.size)
+  for i, error in @errors { moves[i][i] = error }
+  principal_axes(moves, copy basis).map(each => each.direction)
 }
 
 // This is enough for a few sums of this many terms, as when a point is rotated and then moved.

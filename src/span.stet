@@ -42,7 +42,7 @@ pub fn Span.of(points: [Vector]) -> Span? {
     corners.push(corner)
     directions.push(direction)
     widths.push(width)
-    undecided = others
+    undecided = rounding.aligned(others)
   }
 
   Span { corners, directions, normals, widths, rounding }
