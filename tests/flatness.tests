@@ -1,5 +1,6 @@
 // Checks that a fit has just as many dimensions as its data.
 
+import ellipsoid
 import math
 import random
 import ./samples { Points }
@@ -38,4 +39,13 @@ test "coordinates that follow from the others keep the rank, however large they 
   }
 
   expect around(points).rank() == spreads.count(spread => spread > 0.0)
+}
+
+test "points on a hyperplane are flat, though they lean so as to magnify their rounding" {
+  rank = each(9, 12, 19)
+  var rng = random.new(each(0..100))
+  simplex = samples.leaning_simplex(rank, 1e-9)
+  points = samples.embedded(edit rng, simplex + [samples.point_beside(simplex)], rank + 1, 0.0)
+  fit = ellipsoid.enclose(points, 1e-3).best_effort()
+  expect fit.ellipsoid.rank() == rank and fit.excess_bound <= 1e-3
 }

@@ -46,3 +46,29 @@ pub fn tilted(edit rng: Rng, count: Size, spreads: [F64], distance: F64) -> Poin
 pub fn flat_spreads(dimension: Size, rank: Size, size: F64 = 1.0) -> List<F64> {
   List.filled_by(dimension, i => if i < rank { size } else { 0.0 })
 }
+
+// Returns the corners of a simplex that's far thinner than it looks. Each corner is well off the
+// flat through those before it, and the last is `last_height` off. But they all lean the same way,
+// which can halve the true thickness with each dimension. They're the columns of Kahan's matrix.
+pub fn leaning_simplex(dimension: Size, last_height: F64) -> Points {
+  shrink = last_height.pow(1.0 / F64(dimension - 1))
+  lean = 0.999 * (1.0 - shrink * shrink).sqrt()
+  corners = List.filled_by(dimension, corner => List.filled_by(dimension, i => {
+    shrink.powi(i)
+      * if i == corner { 1.0 } else if i > corner { 0.0 } else if i == 0 { 0.4 } else { -lean }
+  }))
+
+  corners + [List.filled(dimension, 0.0)]
+}
+
+// Returns a point that's far from that simplex, as measured by its thickness, though it's no
+// further out along any coordinate than the corners are.
+pub fn point_beside(simplex: Points) -> List<F64> {
+  List.filled_by(simplex[0].size, i => 0.5 * simplex[i][i])
+}
+
+// Returns the points on a random flat in a space of this dimension, about `distance` from zero.
+pub fn embedded(edit rng: Rng, points: Points, dimension: Size, distance: F64) -> Points {
+  matrix = rotation(edit rng, dimension).map(row => copy row[..points[0].size])
+  mapped(points, matrix, matrix.map(_ => distance * rng.normal()))
+}
