@@ -49,3 +49,20 @@ test "points on a hyperplane are flat, though they lean so as to magnify their r
   fit = ellipsoid.enclose(points, 1e-3).best_effort()
   expect fit.ellipsoid.rank() == rank and fit.excess_bound <= 1e-3
 }
+
+test "data on any flat gets that flat's rank, and a tight fit" (seed: u32) {
+  var rng = random.new(seed)
+  rank = rng.between(2, 20)
+  var inner = if rng.chance(0.3) {
+    samples.gaussian(edit rng, 2 * rank, rank)
+  } else {
+    simplex = samples.leaning_simplex(rank, (10.0).pow(-1.0 - 6.0 * rng.float()))
+    simplex + [samples.point_beside(simplex)]
+  }
+
+  rng.shuffle(edit inner)
+  distance = (10.0).powi(rng.between(-2, 2))
+  points = samples.embedded(edit rng, inner, rank + rng.below(4), distance)
+  fit = ellipsoid.enclose(points, 0.01).best_effort()
+  expect fit.ellipsoid.rank() == rank and fit.excess_bound <= 0.01
+}
