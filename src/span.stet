@@ -1,5 +1,6 @@
 // Finds the flat subspace that some points span.
 
+import ./axis { principal_axes }
 import ./rounding { Rounding }
 import ./vector { Vector, dot, height, length }
 
@@ -17,16 +18,28 @@ pub data Span {
   rounding: Rounding,
 }
 
-// Grows a flat through whichever point is farthest from it, until rounding explains what's left.
 // Returns none if the distance between two points overflows.
 pub fn Span.of(points: [Vector]) -> Span? {
   require not points.is_empty()
 
-  var undecided = vector.standard_basis(points[0].size), normals = List<Vector>()
-  (first, size) = try farthest(points, points[0], undecided)
-  origin = points[first]
-  rounding = Rounding(origin, size, origin.size)
+  basis = vector.standard_basis(points[0].size)
+  (first, size) = try farthest(points, points[0], basis)
+  rounding = Rounding(points[first], size, basis.size)
+  var span = try grow(points, first, rounding, basis, [])
+  for _ in 0..basis.size { span = span.flatter(points) else break }
+  span
+}
 
+// Grows a flat through whichever point is farthest from it, until rounding explains what's left.
+// `undecided` and the `normals` that are already known make up an orthonormal basis.
+fn grow(
+  points: [Vector],
+  first: Size,
+  rounding: Rounding,
+  take undecided: List<Vector>,
+  take normals: List<Vector>,
+) -> Span? {
+  origin = points[first]
   var corners: List<Size> = [first], directions = List<Vector>(), widths = List<F64>()
   for _ in 0..origin.size {
     var wide = List<Vector>()
@@ -45,7 +58,22 @@ pub fn Span.of(points: [Vector]) -> Span? {
     undecided = rounding.aligned(others)
   }
 
-  Span { corners, directions, normals, widths, rounding }
+  Span { corners, directions, normals, widths, rounding: copy rounding }
+}
+
+// Returns a span of lower rank, or none if there's no sign of one.
+//
+// Each corner is well off the flat through the earlier ones. But if they all lean the same way,
+// they magnify their rounding, and a point of the true flat can seem to be off it. The corners
+// together are then no thicker than rounding, along one of their principal axes.
+fn Span.flatter(self, points: [Vector]) -> Span? {
+  origin = points[@corners[0]]
+  edges = @corners.map(corner => vector.difference(points[corner], origin))
+  axes = principal_axes(edges, copy @directions)
+  if not axes.any(each => @rounding.hides(2.0 * each.radius, each.direction)) { return none }
+
+  span = try grow(points, @corners[0], @rounding, axes.map(each => each.direction), copy @normals)
+  if span.normals.size > @normals.size { span } else { none }
 }
 
 // Returns the index of the point that's farthest from a flat, and its distance.
