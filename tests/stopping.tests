@@ -59,3 +59,8 @@ test "a fit that's out of precision has the best weights, and loses only to roun
   expect certificate.gap(fit, points) <= rounding * (32.0 + 4.0 * longest / shortest)
   expect fit.excess_bound <= rounding * (32.0 + 4.0 * largest / shortest)
 }
+
+test "points that lean in over 30 dimensions get a fit" {
+  simplex = samples.leaning_simplex(each(31, 35, 40), 1e-10)
+  expect ellipsoid.enclose(simplex + [samples.point_beside(simplex)], 0.01) is :tight(_)
+}
