@@ -64,3 +64,13 @@ test "points that lean in over 30 dimensions get a fit" {
   simplex = samples.leaning_simplex(each(31, 35, 40), 1e-10)
   expect ellipsoid.enclose(simplex + [samples.point_beside(simplex)], 0.01) is :tight(_)
 }
+
+test "a request is met in many dimensions, however the points lean" (seed: u32) {
+  var rng = random.new(seed)
+  rank = rng.between(20, 45)
+  simplex = samples.leaning_simplex(rank, (10.0).pow(-1.0 - 9.0 * rng.float()))
+  beside =
+    List.filled_by(rng.below(4), _ => samples.point_beside(simplex).map(x => x * rng.float()))
+  points = samples.embedded(edit rng, simplex + beside, rank + rng.below(3), rng.float())
+  expect ellipsoid.enclose(points, 0.1) is :tight(_)
+}
