@@ -5,34 +5,40 @@
 
 import ./vector { Vector, dot }
 
-// The matrix is symmetric, so row i stops at the diagonal.
+// M is kept as its Cholesky factor, which is the lower triangular L for which L * L^T = M. Row i
+// stops at the diagonal. M itself would lose to rounding any axis under 1e-8 of the longest.
 pub type Moments { rows: List<Vector> }
 
-// The Cholesky factor, which is the lower triangular L for which L * L^T = M.
+// An L that has no 0 on its diagonal.
 pub type Root { rows: List<Vector> }
 
 pub fn Moments.new(size: Size) -> Moments {
   Moments { rows: List.filled_by(size, i => List.filled(i + 1, 0.0)) }
 }
 
+// Turns the weighted vector into each column of L in order, until nothing is left of it.
 pub fn Moments.add(edit self, q: [F64], weight: F64) {
-  for i, x in q { vector.add_scaled(edit @rows[i], q[..i + 1], weight * x) }
+  var rest = vector.scaled(q, weight.sqrt())
+  for j in 0..rest.size {
+    if rest[j] == 0.0 { continue }
+
+    diagonal = @rows[j][j].hypot(rest[j])
+    (cosine, sine) = (@rows[j][j] / diagonal, rest[j] / diagonal)
+    @rows[j][j] = diagonal
+    for i in j + 1..rest.size {
+      (kept, added) = (@rows[i][j], rest[i])
+      (@rows[i][j], rest[i]) = (cosine * kept + sine * added, cosine * added - sine * kept)
+    }
+  }
 }
 
 // Returns none if the vectors that were added don't span their space.
 pub fn Moments.root(self) -> Root? {
-  var rows = copy @rows
-  for i in 0..rows.size {
-    for j in 0..i {
-      rows[i][j] = (rows[i][j] - dot(rows[i][..j], rows[j][..j])) / rows[j][j]
-    }
-
-    square = rows[i][i] - dot(rows[i][..i], rows[i][..i])
-    if not square > 0.0 { return none }
-    rows[i][i] = square.sqrt()
+  for i, row in @rows {
+    if not row[i] > 0.0 { return none }
   }
 
-  Root { rows }
+  Root { rows: @rows }
 }
 
 // Returns the determinant of L, which is the square root of M's.

@@ -11,3 +11,11 @@ test "the root of a known matrix" {
   root.whiten(edit q)
   expect q == [1.0, 2.0]
 }
+
+test "a thin tilted axis keeps its length" {
+  var moments = Moments(2)
+  moments.add([0.6, 0.8], 1.0)
+  moments.add([-0.8e-12, 0.6e-12], 1.0)
+  root = moments.root() else panic("the vectors are independent")
+  expect root.determinant().is_near(1e-12, 1e-16)
+}
