@@ -6,6 +6,10 @@ part of shape
 // it's inside. The answer always passes `contains`.
 pub fn Ellipsoid.nearest_point(self, point: [F64]) -> List<F64> fails Problem {
   claim if succeeds { @contains(result) }
+  claim if point.size == @center.size and succeeds and @contains(point) {
+    identical(result[..], point)
+  }
+
   claim problem.are_valid([point], @center.size) == (succeeds or fails :overflow)
 
   problem.check_vectors([copy point], @dimension())

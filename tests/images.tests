@@ -113,6 +113,25 @@ test "any finite map gives an image that holds the points, unless it overflows" 
   expect samples.mapped(points, matrix, shift).all(point => image.contains(point))
 }
 
+test "any direction gives a shadow and an extent, unless the shape is huge" (
+  pairs: [[F64; 2]; 3],
+  direction: [F64; 2],
+) {
+  points = pairs.map(pair => copy pair[..])
+  shape = around(points) catch _ { return }
+  (x, y) = (direction[0], direction[1])
+  _ = (shape.project([[x, y], [-y, x]]), shape.extent(direction)) catch problem {
+    expect match problem {
+      :zero_direction(_) => x == 0.0 and y == 0.0
+      :not_finite(_) => not (x.is_finite() and y.is_finite())
+      :overflow => points.any(point => point.any(each => each.abs() > 1e306))
+      else => false
+    }
+
+    return
+  }
+}
+
 test "directions may be up to 1e-6 from a right angle, on either side and at any length" {
   (side, length) = (each(1.0, -1.0), each(1e-300, 1.0, 1e300))
   shape = tilted_ellipse()

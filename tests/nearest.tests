@@ -1,3 +1,4 @@
+import ellipsoid { Axis }
 import math
 import random
 import ./samples
@@ -45,4 +46,38 @@ test "the nearest point is inside, whatever the shape" (seed: u32) {
   distance = (shape.axes + shape.normals)[0].radius * (10.0).powi(rng.between(-2, 5))
   point = shape.center.map(x => x + distance * rng.normal())
   expect shape.contains(shape.nearest_point(point))
+}
+
+test "the nearest point is as near as README.md says, whatever the shape" (seed: u32) {
+  var rng = random.new(seed)
+  shape = around(any_cloud(edit rng))
+  (some(longest), some(shortest)) =
+    (shape.axes.first()?.radius, shape.axes.last()?.radius) else return
+
+  // Going straight out from a point of the boundary leaves it the nearest. Some are near a tip.
+  shares = samples.unit(shape.axes.map(_ => rng.normal() * (10.0).powi(-rng.below(8))))
+  foot = shapes.point_at(shape.center, shape.axes, shares, 1.0)
+  slopes = List.filled_by(shares.size, i => shares[i] * (shortest / shape.axes[i].radius))
+  outward = samples.unit(slopes + shape.normals.map(_ => rng.normal() * F64(rng.below(2))))
+  units = (shape.axes + shape.normals).map(axis => Axis { ..axis, radius: 1.0 })
+  distance = longest * (10.0).powi(rng.between(-9, 3))
+  point = shapes.point_at(foot, units, outward, distance)
+
+  largest = (shape.center + point).map(x => x.abs()).max() else 0.0
+  blur = 2e-16 * F64(shape.dimension()) * (largest + longest)
+  found = minus(point, shape.nearest_point(point))
+  expect math.dot(found, found).sqrt()
+    <= distance + 20.0 * blur + longest * (blur / shortest).powi(2)
+}
+
+test "any finite point has a nearest one, unless it's hugely far" (
+  pairs: [[F64; 2]; 3],
+  point: [F64; 2],
+) {
+  points = pairs.map(pair => copy pair[..])
+  numbers = points.flat_map(each => each) + copy point[..]
+  _ = around(points).nearest_point(point) catch problem {
+    expect numbers.any(x => if problem is :overflow { x.abs() > 1e306 } else { not x.is_finite() })
+    return
+  }
 }
