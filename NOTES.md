@@ -6,12 +6,29 @@
 - **How flat is "flat"?** Points on a tilted plane are almost never exactly on it in floating point.
   A direction counts as flat when rounding could explain the spread along it. So data that's over
   about 1e14 times as long as it's wide is flat, even if that's only due to its units, and a plane
-  with measurement noise gets a thin ellipsoid of full dimension.
+  with measurement noise gets a thin ellipsoid of full dimension. For example, a year of nanosecond
+  times with temperatures from 20 to 25 gets a segment, which accepts any temperature within about
+  40 of theirs. Judging each coordinate only on its own scale would keep that width, but then a
+  coordinate that holds nothing but rounding noise would count as a dimension.
 - **What is the "excess" of flat data,** whose volume is 0? It's measured inside the flat: by length
   on a line, by area on a plane, and so on.
 - **Should a very thin image keep its length or its volume?** Padding it for rounding has to cost
   one of them. The package favors length, so a shape that's nearly as thin as its rounding can get
   thousands of times as wide.
+- **Should an image keep a small coordinate sharp beside a huge one?** A fit does, but a tilted image
+  is padded for its largest coordinate. Shifting an ellipse with radii of 10 and 5 by 1.7e18 in x
+  takes its reach in y from 8.5 to 8,215. That's within README.md's limit. Doing better would mean
+  choosing an image's axes by its rounding as well as by its shape.
+- **Must the search be Khachiyan's alone?** It crawls when more points are almost on the boundary
+  than the fit needs. Eleven points of a circle, rounded to six places, run out of steps at 1e-7.
+  Finishing with Newton's method should be far faster, but would be a second solver.
+- **Should asking for more never give less?** The last fit is returned, and not the best so far. So
+  one more step can give a larger ellipsoid. What rounding costs a fit is also partly luck, so close
+  to that limit a request may get `:out_of_precision` though a stricter one happens to be met.
+  Ruling those out would mean building and comparing a fit at every step.
+- **Which points "shape" a fit?** The supporting points are those with weight, which set its center
+  and proportions and justify its bound. It's then scaled to reach the outermost point, which may
+  have no weight, as in about 1 fit in 100 at an excess of 0.01. Listing it would allow a weight of 0.
 
 ## Rules that must always hold
 1. Every point that I gave passes the result's own containment test, even if the search stopped early.
@@ -30,8 +47,6 @@
   the coordinates that it involves, plus as many of the data's width.
 - Of points that are equal, at most one is a supporting point.
 - One distinct point gets rank 0, a bound of 0 and a `volume_in_flat()` of 1, so it's always tight.
-- What rounding costs a fit is partly luck. So close to that limit, one request may get
-  `:out_of_precision` though a stricter one happens to be met.
 - An infinite excess accepts the first ellipsoid that's found.
 - Each image or projection is padded for rounding, so even the identity map grows a shape,
   and an axis no longer than that rounding becomes a normal. A fit's bound isn't carried to an image.
