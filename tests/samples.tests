@@ -72,3 +72,22 @@ pub fn embedded(edit rng: Rng, points: Points, dimension: Size, distance: F64) -
   matrix = rotation(edit rng, dimension).map(row => copy row[..points[0].size])
   mapped(points, matrix, matrix.map(_ => distance * rng.normal()))
 }
+
+pub fn diagonal(factors: [F64]) -> Points {
+  List.filled_by(factors.size, i => {
+    List.filled_by(factors.size, j => if i == j { factors[i] } else { 0.0 })
+  })
+}
+
+// Returns a factor for each coordinate. They're up to about 10^digits apart, and some are alike.
+pub fn any_units(edit rng: Rng, dimension: Size, digits: F64) -> List<F64> {
+  sizes = List.filled_by(rng.between(2, 4), _ => (10.0).pow(digits * (rng.float() - 0.5)))
+  List.filled_by(dimension, _ => {
+    sizes[rng.below(sizes.size)] * (1.0 + rng.float()) * [-1.0, 1.0][rng.below(2)]
+  })
+}
+
+// Multiplies each coordinate by its own factor.
+pub fn rescaled(points: [List<F64>], factors: [F64]) -> Points {
+  points.map(point => List.filled_by(factors.size, i => point[i] * factors[i]))
+}

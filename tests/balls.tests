@@ -1,0 +1,94 @@
+// A model whose answers are known in any units: the unit ball, seen through an affine map.
+
+import ellipsoid { Ellipsoid }
+import math
+import random { Rng }
+import ./samples { Points }
+
+// Coordinate i of the ball's point z is rows[i] · z + center[i]. The map is one to one.
+pub data Ball { rank: Size, rows: Points, center: List<F64> }
+
+// Its coordinates may be independent, all but equal, multiples or sums of others, or constant.
+pub fn any_ball(edit rng: Rng) -> Ball {
+  rank = rng.between(1, 4)
+  thin = rng.below(2 * rank)
+  var rows = List.filled_by(rank + rng.below(4), i => List.filled_by(rank, j => {
+    if j < i {
+      F64(rng.between(-2, 2))
+    } else if j > i {
+      0.0
+    } else if j == thin {
+      1e-4
+    } else {
+      1.0
+    }
+  }))
+
+  for i in rank..rows.size {
+    if rng.chance(0.4) { rows[i] = rows[rng.below(i)].map(x => 0.7 * x) }
+  }
+
+  rng.shuffle(edit rows)
+  center = rows.map(row => {
+    rng.normal()
+      * if length(row) == 0.0 { 1.0 } else { [0.0, 1.0, 30.0][rng.below(3)] * length(row) }
+  })
+
+  Ball { rank, rows, center }
+}
+
+fn length(row: [F64]) -> F64 { math.dot(row, row).sqrt() }
+
+pub fn Ball.in_units(self, factors: [F64]) -> Ball {
+  Ball {
+    rank: @rank,
+    rows: List.filled_by(factors.size, i => @rows[i].map(x => x * factors[i])),
+    center: samples.rescaled([copy @center], factors)[0],
+  }
+}
+
+// Returns points whose smallest ellipsoid is the ball: a cross-polytope, and some inside it.
+pub fn Ball.points(self, edit rng: Rng) -> Points {
+  tips = if rng.chance(0.5) {
+    samples.rotation(edit rng, @rank)
+  } else {
+    samples.diagonal(List.filled(@rank, 1.0))
+  }
+
+  inner = List.filled_by(rng.below(8), _ => @any_point(edit rng, 0.9 * rng.float()))
+  var points = samples.mapped(tips + tips.map(tip => tip.map(x => -x)), @rows, @center) + inner
+  rng.shuffle(edit points)
+  points
+}
+
+// Returns a point that's this many radii from the center.
+pub fn Ball.any_point(self, edit rng: Rng, radii: F64) -> List<F64> {
+  z = samples.unit(samples.gaussian(edit rng, 1, @rank)[0]).map(x => radii * x)
+  samples.mapped([z], @rows, @center)[0]
+}
+
+// Returns how far it reaches from its center in one coordinate.
+pub fn Ball.width(self, i: Size) -> F64 { length(@rows[i]) }
+
+// Returns whether coordinate i is constant, or is a multiple of another.
+fn Ball.is_tied(self, i: Size) -> Bool {
+  @width(i) == 0.0
+    or @rows.count(row => {
+      length(row) > 0.0 and math.dot(samples.unit(row), samples.unit(@rows[i])).abs() > 1.0 - 1e-14
+    }) > 1
+}
+
+// Checks that the shape passes the points that the ball does, to within 1% along its flat and a
+// coordinate's own rounding across it.
+pub fn Ball.expect_matches(self, edit rng: Rng, shape: Ellipsoid) {
+  expect shape.rank() == @rank
+  for _ in 0..5 {
+    inside = @any_point(edit rng, 0.99)
+    expect shape.contains(inside) and not shape.contains(@any_point(edit rng, 1.01))
+    for i in 0..inside.size {
+      var stray = copy inside
+      stray[i] += 1e-10 * (@center[i].abs() + @width(i))
+      if @is_tied(i) { expect not shape.contains(stray) }
+    }
+  }
+}
