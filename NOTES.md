@@ -3,13 +3,11 @@
 ## Open questions about the spec
 - **What is a "projection"?** It could be the ellipsoid's shadow on a subspace, or a point's
   projection onto the ellipsoid. The package offers both.
-- **How flat is "flat"?** Points on a tilted plane are almost never exactly on it in floating point.
-  A direction counts as flat when rounding could explain the spread along it. So data that's over
-  about 1e14 times as long as it's wide is flat, even if that's only due to its units, and a plane
-  with measurement noise gets a thin ellipsoid of full dimension. For example, a year of nanosecond
-  times with temperatures from 20 to 25 gets a segment, which accepts any temperature within about
-  40 of theirs. Judging each coordinate only on its own scale would keep that width, but then a
-  coordinate that holds nothing but rounding noise would count as a dimension.
+- **Should units decide how sharp a flat fit is, if a wide coordinate has few digits?** Axes and
+  normals are perpendicular in the caller's units, so a point's place along a flat is read from its
+  widest coordinates. If those are known to only 1 part in 1,000 of their spread, the ends of the
+  shape are that blurred in the narrow ones too, and a request for less gets `:out_of_precision`.
+  In other units it might be met. Doing better would take normals that are oblique to the axes.
 - **What is the "excess" of flat data,** whose volume is 0? It's measured inside the flat: by length
   on a line, by area on a plane, and so on.
 - **Should a very thin image keep its length or its volume?** Padding it for rounding has to cost
@@ -33,7 +31,8 @@
 ## Rules that must always hold
 1. Every point that I gave passes the result's own containment test, even if the search stopped early.
 2. I'm told of success only when the reported bound is within the excess that I allowed.
-3. The bound is true: no ellipsoid around my points is smaller than it says.
+3. The bound is true: no ellipsoid around my points is smaller than it says. This and rule 1 hold
+   whatever my units.
 4. Flat data gets an ellipsoid of lower dimension, and data that's merely thin doesn't.
 5. The supporting points are distinct indexes into my input.
 6. A projection or an affine image still holds the images of my points, and is padded by no more
@@ -41,10 +40,12 @@
 7. Input that has no answer is refused with a reason. I never get a shape or an extent with a NaN
    or an infinity.
 8. I'm told that precision ran out only when more steps couldn't improve the weights.
+9. My choice of units doesn't decide whether my data is flat, or which parts pass, beyond rounding
+   and the excess that I allowed. README.md gives the limit on how far apart the units may be.
 
 ## Other rules
 - In d dimensions, a direction is flat if the spread along it is within about 4 d rounding errors of
-  the coordinates that it involves, plus as many of the data's width.
+  the coordinates that it involves, each taken at its own size plus its own width.
 - Of points that are equal, at most one is a supporting point.
 - One distinct point gets rank 0, a bound of 0 and a `volume_in_flat()` of 1, so it's always tight.
 - An infinite excess accepts the first ellipsoid that's found.

@@ -70,8 +70,8 @@ fn sweep(edit rows: [Vector], edit basis: [Vector]) -> Bool {
 // they already are, as far as rounding can tell.
 fn separating_turn(a: [F64], b: [F64]) -> (F64, F64)? {
   (aa, ab, bb) = (dot(a, a), dot(a, b), dot(b, b))
-  has_vanished = min(aa, bb) < 1e-40
-  if has_vanished or ab.abs() <= 2.0 * F64.epsilon() * (aa * bb).sqrt() { return none }
+  has_vanished = min(aa, bb) < 1e-280
+  if has_vanished or ab.abs() <= 2.0 * F64.epsilon() * aa.sqrt() * bb.sqrt() { return none }
 
   cotangent = (aa - bb) / (2.0 * ab)  // This is of twice the angle.
   tangent = (1.0 / (cotangent.abs() + cotangent.hypot(1.0))).copysign(cotangent)

@@ -16,6 +16,13 @@ test "a thin tilted axis keeps its length" {
   expect found[0].is_near(1e-11, 1e-18)
 }
 
+test "coordinates that are far narrower than another still get their own axes" {
+  narrow = each(1e-30, 1e-116)
+  found = radii([[1.0, narrow, 0.0], [0.0, narrow, 0.0], [0.0, narrow, narrow]], 3)
+  expect (found[0] / narrow).is_near(0.618033988749895, 1e-14)
+  expect (found[1] / narrow).is_near(1.618033988749895, 1e-14)
+}
+
 test "a generator that's outside the basis changes nothing, however long it is" {
   generators: List<Vector> = [[1.0, 0.0, 0.0], [1.0, 1.0, 0.0], [0.0, 0.0, each(1.0, 1e300)]]
   found = principal_axes(generators, [[1.0, 0.0, 0.0], [0.0, 1.0, 0.0]]).map(axis => axis.radius)

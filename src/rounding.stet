@@ -1,15 +1,28 @@
 // Estimates of how far rounding may have moved a point.
 
-import ./axis { principal_axes }
 import ./vector { Vector }
+
+// A coordinate's rounding never counts as less than the widest one's over this. That keeps the
+// squares in `principal_axes` from vanishing.
+const max_width_ratio = 1e100
 
 // `errors` has a distance for each coordinate, and `floor` is one that applies in every direction.
 pub type Rounding { errors: List<F64>, floor: F64 }
 
+// Describes a shape that reaches `widths` from `place`. Each coordinate is rounded on its own
+// scale, so a large or wide one doesn't blur the rest. That takes directions that are as accurate
+// as a Frame's. `terms` is the length of the sums that its coordinates came from.
+pub fn Rounding.per_coordinate(place: [F64], widths: [F64], terms: Size) -> Rounding {
+  share = relative_error(terms)
+  Rounding {
+    errors: List.filled_by(place.size, i => share * place[i].abs() + share * widths[i]),
+    floor: share * max((widths.max() else 0.0) / max_width_ratio, F64.smallest_normal()),
+  }
+}
+
 // Describes a shape whose coordinates are no larger than `magnitudes`, and whose width is `size`.
-// Each coordinate is rounded on its own scale, so a large one, such as a timestamp, doesn't blur
-// the rest. Directions are rounded too, which blurs all of them by a share of the size.
-// `terms` is the length of the sums that its coordinates came from.
+// Its directions may be off by a rounding error either way, which blurs every coordinate by a share
+// of the size.
 pub fn Rounding.new(magnitudes: [F64], size: F64, terms: Size) -> Rounding {
   share = relative_error(terms)
   Rounding {
@@ -17,6 +30,8 @@ pub fn Rounding.new(magnitudes: [F64], size: F64, terms: Size) -> Rounding {
     floor: share * max(size, F64.smallest_normal()),
   }
 }
+
+pub fn Rounding.dimension(self) -> Size { @errors.size }
 
 // Returns how far rounding may have moved a point along a unit vector.
 pub fn Rounding.along(self, direction: [F64]) -> F64 {
@@ -30,13 +45,11 @@ pub fn Rounding.hides(self, distance: F64, direction: [F64]) -> Bool {
   distance <= @along(direction)
 }
 
-// Turns an orthonormal basis to the axes of the rounding. If rounding hides a spread along each of
-// those, it explains the spread along any mix of them too. In another basis, several vectors can
-// share one large coordinate's error, and so hide a mix of them in which that error cancels.
-pub fn Rounding.aligned(self, basis: [Vector]) -> List<Vector> {
+// Returns the longest move that rounding can make in each coordinate.
+pub fn Rounding.moves(self) -> List<Vector> {
   var moves = vector.standard_basis(@errors.size)
-  for i, error in @errors { moves[i][i] = error }
-  principal_axes(moves, copy basis).map(each => each.direction)
+  for i, error in @errors { moves[i][i] = @floor + error }
+  moves
 }
 
 // This is enough for a few sums of this many terms, as when a point is rotated and then moved.

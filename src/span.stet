@@ -1,8 +1,9 @@
 // Finds the flat subspace that some points span.
 
 import ./axis { principal_axes }
+import ./frame { Frame }
 import ./rounding { Rounding }
-import ./vector { Vector, dot, height, length }
+import ./vector { Vector, height, length }
 
 pub data Span {
   // The indexes of points that are far apart, and span the flat. There's one more than the flat has
@@ -22,58 +23,90 @@ pub data Span {
 pub fn Span.of(points: [Vector]) -> Span? {
   require not points.is_empty()
 
-  basis = vector.standard_basis(points[0].size)
-  (first, size) = try farthest(points, points[0], basis)
-  rounding = Rounding(points[first], size, basis.size)
-  var span = try grow(points, first, rounding, basis, [])
-  for _ in 0..basis.size { span = span.flatter(points) else break }
-  span
+  (first, _) = try farthest(points, points[0], vector.standard_basis(points[0].size))
+  origin = points[first]
+  widths = try widths_from(origin, points)
+  rounding = Rounding.per_coordinate(origin, widths, origin.size)
+  span = try grow(points, first, rounding, Frame(rounding, uneven_noise(origin, widths)))
+  without_false_corners(span, points)
 }
 
 // Grows a flat through whichever point is farthest from it, until rounding explains what's left.
-// `undecided` and the `normals` that are already known make up an orthonormal basis.
-fn grow(
-  points: [Vector],
-  first: Size,
-  rounding: Rounding,
-  take undecided: List<Vector>,
-  take normals: List<Vector>,
-) -> Span? {
+fn grow(points: [Vector], first: Size, rounding: Rounding, take frame: Frame) -> Span? {
   origin = points[first]
-  var corners: List<Size> = [first], directions = List<Vector>(), widths = List<F64>()
+  var corners: List<Size> = [first], widths = List<F64>()
   for _ in 0..origin.size {
-    var wide = List<Vector>()
-    for each in undecided {
-      is_flat = points.all(point => rounding.hides(height(point, origin, each).abs(), each))
-      if is_flat { normals.push(each) } else { wide.push(each) }
-    }
+    frame.set_aside(each => is_flat(points, origin, rounding, each))
+    if frame.undecided.is_empty() { break }
 
-    if wide.is_empty() { break }
-
-    (corner, width) = try farthest(points, origin, wide)
-    (direction, others) = split_toward(wide, vector.difference(points[corner], origin))
+    (corner, width) = try farthest(points, origin, frame.undecided)
+    frame.extend_toward(vector.difference(points[corner], origin))
     corners.push(corner)
-    directions.push(direction)
     widths.push(width)
-    undecided = rounding.aligned(others)
   }
 
-  Span { corners, directions, normals, widths, rounding: copy rounding }
+  Span {
+    corners,
+    directions: frame.directions,
+    normals: frame.normals,
+    widths,
+    rounding: copy rounding,
+  }
 }
 
-// Returns a span of lower rank, or none if there's no sign of one.
-//
 // Each corner is well off the flat through the earlier ones. But if they all lean the same way,
 // they magnify their rounding, and a point of the true flat can seem to be off it. The corners
-// together are then no thicker than rounding, along one of their principal axes.
-fn Span.flatter(self, points: [Vector]) -> Span? {
-  origin = points[@corners[0]]
-  edges = @corners.map(corner => vector.difference(points[corner], origin))
-  axes = principal_axes(edges, copy @directions)
-  if not axes.any(each => @rounding.hides(2.0 * each.radius, each.direction)) { return none }
+// together are then no thicker than rounding, along one of their principal axes. A flat that's
+// fitted to all of them at once has the true normals.
+fn without_false_corners(take span: Span, points: [Vector]) -> Span? {
+  (first, rounding) = (span.corners[0], copy span.rounding)
+  origin = points[first]
+  var all_edges = List<Vector>()
+  for _ in 0..origin.size {
+    edges = span.corners.map(corner => vector.difference(points[corner], origin))
+    axes = principal_axes(edges, copy span.directions)
+    if not axes.any(each => rounding.hides(2.0 * each.radius, each.direction)) { break }
 
-  span = try grow(points, @corners[0], @rounding, axes.map(each => each.direction), copy @normals)
-  if span.normals.size > @normals.size { span } else { none }
+    all_edges += edges
+    var frame = Frame(rounding, rounding.moves())
+    frame.fit(all_edges, each => is_flat(points, origin, rounding, each))
+    if frame.normals.size < span.normals.size { break }
+
+    // Even the same rank is worth taking, as a false corner can take a narrow coordinate's place.
+    rank = span.directions.size
+    span = try grow(points, first, rounding, frame.reopened())
+    if span.directions.size == rank { break }
+  }
+
+  span
+}
+
+fn is_flat(points: [Vector], origin: [F64], rounding: Rounding, direction: [F64]) -> Bool {
+  limit = rounding.along(direction)
+  points.all(point => height(point, origin, direction).abs() <= limit)
+}
+
+// Returns how far the points reach from `origin` in each coordinate, or none if that overflows.
+fn widths_from(origin: [F64], points: [Vector]) -> Vector? {
+  var widths = List.filled(origin.size, 0.0)
+  for point in points {
+    for i, x in point { widths[i] = max(widths[i], (x - origin[i]).abs()) }
+  }
+
+  if vector.is_finite(widths) { widths } else { none }
+}
+
+// Returns the moves of the rounding that has a bearing on its axes. A width is left out if it's
+// near the narrowest, and so adds about the same in every direction, or if its place covers it.
+// Counting those would shift the last bits of an ordinary fit's directions. The search breaks ties
+// by those bits, so callers would get other weights than they've had.
+fn uneven_noise(origin: [F64], widths: [F64]) -> List<Vector> {
+  narrowest = widths.filter(each => each > 0.0).min() else 0.0
+  uneven = List.filled_by(widths.size, i => {
+    if widths[i] / 16.0 > origin[i].abs() + narrowest { widths[i] } else { 0.0 }
+  })
+
+  Rounding.per_coordinate(origin, uneven, origin.size).moves()
 }
 
 // Returns the index of the point that's farthest from a flat, and its distance.
@@ -87,28 +120,4 @@ fn farthest(points: [Vector], origin: [F64], normals: [Vector]) -> (Size, F64)? 
   }
 
   (best, best_distance)
-}
-
-// Turns an orthonormal basis until only one of its vectors has a component along `offset`. Returns
-// that one, and the others. Unlike subtracting a projection, turning keeps them perpendicular
-// however small that component is.
-fn split_toward(basis: [Vector], offset: [F64]) -> (Vector, List<Vector>) {
-  target = vector.near_unit(offset)
-  var others = copy basis
-  nearest = others.find_max_by(each => dot(each, target).abs()) else panic("the basis is empty")
-  var direction = others.remove(nearest)
-  if dot(direction, target) < 0.0 { direction = vector.scaled(direction, -1.0) }
-
-  var gathered = dot(direction, target)
-  for edit other in others {
-    component = dot(other, target)
-    if component == 0.0 { continue }
-
-    tangent = component / gathered
-    secant = tangent.hypot(1.0)
-    vector.rotate(edit direction, edit other, 1.0 / secant, tangent / secant)
-    gathered *= secant
-  }
-
-  (direction, others)
 }

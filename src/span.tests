@@ -28,8 +28,8 @@ test "a large coordinate doesn't hide a small one" {
   expect rank([[1.7e18, 0.0], [1.7e18 + 1e9, 0.0], [1.7e18 + 5e8, 0.01]]) == 2
 }
 
-test "what's left of a rotation there and back is flat" {
-  expect rank([[0.0, 1e-17], [1.0, -6e-17], [0.5, 1.2e-16]]) == 1
+test "what's left of a rotation there and back can't be told from a coordinate in small units" {
+  expect rank([[0.0, 1e-17], [1.0, -6e-17], [0.5, 1.2e-16]]) == 2
 }
 
 test "the rounding of a large coordinate doesn't hide a small one either" {
@@ -37,10 +37,16 @@ test "the rounding of a large coordinate doesn't hide a small one either" {
   expect rank([[1.7e18, 0.0, 0.0], [late, 1.0, 0.0], [late, 0.0, 1.0], [1.7e18, 1.0, 1.0]]) == 2
 }
 
-test "data is flat up to 4 rounding errors for each dimension, of its place and of its width" {
-  (dimension, place) = (each(2, 3, 8), each(0.0, 1024.0))
-  limit = 4.0 * F64(dimension) * F64.epsilon() * (place + 2.0)
+test "data is flat up to 4 rounding errors for each dimension, of the coordinate's own size" {
+  (dimension, place, width) = (each(2, 3, 8), each(1e-30, 1.0, 1024.0), each(2.0, 2e30))
+  limit = 4.0 * F64(dimension) * F64.epsilon() * place
   (share, expected) = each((0.9, 1), (-0.9, 1), (1.1, 2), (-1.1, 2))
-  bent: List<Vector> = [[2.0, place], [0.0, place], [1.0, place + share * limit]]
+  bent: List<Vector> = [[width, place], [0.0, place], [width / 2.0, place + share * limit]]
   expect rank(bent.map(point => point + List.filled(dimension - 2, 0.0))) == expected
+}
+
+test "a coordinate is sharp beside one that's 1e100 times as wide, and flat beside 1e116" {
+  (narrow, expected) = each((1e-100, 2), (1e-116, 1))
+  size = each(1e-180, 1.0, 1e300)
+  expect rank([[0.0, 0.0], [size, 0.0], [0.5 * size, narrow * size]]) == expected
 }
