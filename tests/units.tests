@@ -76,3 +76,28 @@ test "noise around zero is a dimension, and zero isn't" {
   points: Points = [[1.0, 0.0, z], [-1.0, 0.0, z], [0.0, 1.0, -z], [0.0, -1.0, -z]]
   expect tight(points).ellipsoid.rank() == rank
 }
+
+test "the range of temperatures is 20 to 25, over a week or a year" {
+  points = samples.rescaled(temperatures, [each(1.0, 1.0 / 52.0), 1.0])
+  (low, high) = tight(points).ellipsoid.extent([0.0, 1.0])
+  expect low.is_near(20.0, 0.05) and high.is_near(25.0, 0.05)
+}
+
+test "a shadow that leaves out the time keeps both of the other coordinates" {
+  points = temperatures.map(point => point + [0.5]) + [[middle, 22.5, 0.4], [middle, 22.5, 0.6]]
+  shape = tight(points).ellipsoid
+  expect shape.rank() == 3
+  expect has_radii(shape.project([[0.0, 1.0, 0.0], [0.0, 0.0, 1.0]]), [2.5, 0.1])
+}
+
+test "changing units before a fit or after it gives the same ellipse and range" {
+  shape = if each(true, false) {
+    tight(samples.mapped(five, far_apart, [0.0, 0.0])).ellipsoid
+  } else {
+    tight(five).ellipsoid.transform(far_apart, [0.0, 0.0])
+  }
+
+  expect_five_far_apart(shape)
+  (low, high) = shape.extent([0.0, 1.0])
+  expect is_about(low, 11.456e-15) and is_about(high, 28.544e-15)
+}
