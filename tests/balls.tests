@@ -47,6 +47,15 @@ pub fn Ball.in_units(self, factors: [F64]) -> Ball {
   }
 }
 
+// Keeps some of the coordinates. The map may no longer be one to one, which `expect_ranges` allows.
+pub fn Ball.picked(self, picks: Points) -> Ball {
+  Ball {
+    rank: @rank,
+    rows: picks.map(pick => List.filled_by(@rank, j => math.dot(pick, @rows.map(row => row[j])))),
+    center: picks.map(pick => math.dot(pick, @center)),
+  }
+}
+
 // Returns points whose smallest ellipsoid is the ball: a cross-polytope, and some inside it.
 pub fn Ball.points(self, edit rng: Rng) -> Points {
   tips = if rng.chance(0.5) {
@@ -90,5 +99,18 @@ pub fn Ball.expect_matches(self, edit rng: Rng, shape: Ellipsoid) {
       stray[i] += 1e-10 * (@center[i].abs() + @width(i))
       if @is_tied(i) { expect not shape.contains(stray) }
     }
+  }
+}
+
+// Checks that the shape's extent in each coordinate is the ball's, to within 1%. A constant
+// coordinate may be off by its rounding.
+pub fn Ball.expect_ranges(self, shape: Ellipsoid) {
+  widest = @rows.map(row => length(row)).max() else 0.0
+  for i, direction in samples.diagonal(@center.map(_ => 1.0)) {
+    (low, high) = shape.extent(direction)
+    rounding = 1e-12 * max(@center[i].abs(), 1e-70 * widest)
+    tolerance = if @width(i) == 0.0 { rounding } else { 0.01 * @width(i) }
+    expect low.is_near(@center[i] - @width(i), tolerance)
+    expect high.is_near(@center[i] + @width(i), tolerance)
   }
 }

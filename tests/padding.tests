@@ -144,3 +144,66 @@ test "a needle through zero that's seen end on holds its points, though their te
   points = List.filled_by(2000, _ => edge_point(edit rng, needle))
   expect samples.mapped(points, matrix, [0.0]).all(point => image.contains(point))
 }
+
+// Returns how far some axes reach from their center in each coordinate.
+fn widths(axes: [Axis], dimension: Size) -> List<F64> {
+  List.filled_by(dimension, i => {
+    var total = 0.0
+    for axis in axes { total = total.hypot(axis.radius * axis.direction[i]) }
+    total
+  })
+}
+
+// These are README.md's `b` for each coordinate of an image that keeps its scales, and its `s`.
+fn AffineMap.own_allowance(self, shape: Ellipsoid, image: Ellipsoid) -> (List<F64>, F64) {
+  n = shape.dimension()
+  (along, across) = (widths(shape.axes, n), widths(shape.normals, n))
+  before = List.filled_by(n, i => {
+    1e-14 * F64(n * n) * (shape.center[i].abs() + along[i]) + 4.0 * F64(n) * across[i]
+  })
+
+  after = @matrix.map(row => math.dot(row, before).abs())
+  share = max(worst_share(shape.axes, before), worst_share(image.axes, after))
+  (after, share)
+}
+
+fn worst_share(axes: [Axis], blurs: [F64]) -> F64 {
+  axes.map(axis => math.dot(axis.direction.map(x => x.abs()), blurs) / axis.radius).max() else 0.0
+}
+
+// Returns a change of units, or a projection onto some coordinates.
+fn any_rescaling(edit rng: Rng, dimension: Size) -> AffineMap {
+  matrix = if rng.chance(0.6) {
+    samples.diagonal(samples.any_units(edit rng, dimension, 25.0))
+  } else {
+    samples.any_picks(edit rng, dimension)
+  }
+
+  AffineMap { shift: matrix.map(_ => 0.0), matrix }
+}
+
+test "a rescaled image holds the original's edge, and pads each coordinate as README.md says" (
+  seed: u32,
+) {
+  var rng = random.new(seed)
+  for _ in 0..5 {
+    cloud = any_cloud(edit rng)
+    var shape = around(samples.rescaled(cloud, samples.any_units(edit rng, cloud[0].size, 25.0)))
+    for _ in 0..2 {
+      map = any_rescaling(edit rng, shape.dimension())
+      image = shape.transform(map.matrix, map.shift)
+      points = List.filled_by(10, _ => edge_point(edit rng, shape))
+      expect samples.mapped(points, map.matrix, map.shift).all(point => image.contains(point))
+      expect image.rank() <= shape.rank()
+
+      (blurs, share) = map.own_allowance(shape, image)
+      (along, across) = (widths(image.axes, blurs.size), widths(image.normals, blurs.size))
+      for i, row in map.matrix {
+        width = math.dot(row, widths(shape.axes, row.size)).abs()
+        expect along[i] + across[i] <= (1.0 + share) * width + blurs[i]
+      }
+
+      shape = image
+    }
+  }
+}

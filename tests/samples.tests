@@ -91,3 +91,11 @@ pub fn any_units(edit rng: Rng, dimension: Size, digits: F64) -> List<F64> {
 pub fn rescaled(points: [List<F64>], factors: [F64]) -> Points {
   points.map(point => List.filled_by(factors.size, i => point[i] * factors[i]))
 }
+
+// Returns the rows of a map that keeps some of the coordinates, in any order and with either sign.
+pub fn any_picks(edit rng: Rng, dimension: Size) -> Points {
+  var rows = diagonal(List.filled_by(dimension, _ => [-1.0, 1.0][rng.below(2)]))
+  rng.shuffle(edit rows)
+  rows.truncate(rng.between(1, dimension))
+  rows
+}

@@ -78,3 +78,41 @@ test "a point may stray from a flat only by the rounding of the coordinates invo
     expect normal.radius <= max(1e-14 * F64(dimension).powi(2) * involved, F64.smallest_normal())
   }
 }
+
+test "an extent gives a coordinate's own range, in any units" (seed: u32) {
+  var rng = random.new(seed)
+  for _ in 0..10 {
+    ball = ball_in_any_units(edit rng)
+    ball.expect_ranges(tight(ball.points(edit rng)))
+  }
+}
+
+test "changing the units of a fit, there and back, changes nothing else" (seed: u32) {
+  var rng = random.new(seed)
+  for _ in 0..5 {
+    var ball = any_ball(edit rng), points = ball.points(edit rng), shape = tight(points)
+    units = samples.any_units(edit rng, ball.rows.size, 40.0)
+    for factors in [copy units, units.map(x => 1.0 / x)] {
+      shape = shape.transform(samples.diagonal(factors), factors.map(_ => 0.0))
+      ball = ball.in_units(factors)
+      points = samples.rescaled(points, factors)
+      expect points.all(point => shape.contains(point))
+      ball.expect_matches(edit rng, shape)
+      ball.expect_ranges(shape)
+    }
+  }
+}
+
+test "a projection onto some coordinates is the fit of just those, in any units" (seed: u32) {
+  var rng = random.new(seed)
+  for _ in 0..10 {
+    ball = ball_in_any_units(edit rng)
+    points = ball.points(edit rng)
+    picks = samples.any_picks(edit rng, ball.rows.size)
+    zeros = picks.map(_ => 0.0)
+    shadow = tight(points).project(picks.map(row => row.map(x => 3.0 * x)))
+    picked = samples.mapped(points, picks, zeros)
+    expect picked.all(point => shadow.contains(point)) and shadow.rank() == around(picked).rank()
+    ball.picked(picks).expect_ranges(shadow)
+  }
+}
