@@ -29,6 +29,11 @@ pub fn reach(generators: [Vector], direction: [F64]) -> F64 {
   length(generators.map(generator => dot(generator, direction)))
 }
 
+// Returns how far the axes' ellipsoid reaches from its center in each coordinate.
+pub fn widths(axes: [Axis], dimension: Size) -> Vector {
+  List.filled_by(dimension, i => length(axes.map(each => each.radius * each.direction[i])))
+}
+
 // Returns the axes of the generators' ellipsoid, as projected on the span of an orthonormal basis.
 // There's one for each vector of the basis, in no particular order, and a radius may be 0.
 //

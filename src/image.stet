@@ -1,5 +1,6 @@
 // Affine images and projections. Each is padded for rounding, so that it holds the image that a
-// caller computes for any point that the original holds.
+// caller computes for any point that the original holds. rescale.stet has those that keep each
+// coordinate on its own scale.
 
 part of shape
 
@@ -21,6 +22,8 @@ pub fn Ellipsoid.transform(self, matrix: [List<F64>], shift: [F64]) -> Ellipsoid
 }
 
 fn Ellipsoid.image(self, matrix: [Vector], shift: [F64]) -> Ellipsoid fails Problem {
+  if only_rescales(matrix, shift) { return @rescaled(matrix) }
+
   center = List.filled_by(matrix.size, i => vector.dot(matrix[i], @center) + shift[i])
   body = mapped_generators(@axes, matrix)
   margin = mapped_generators(@normals, matrix)
@@ -121,15 +124,19 @@ fn mapped_generators(axes: [Axis], matrix: [Vector]) -> List<Vector> {
 fn padded(axes: [Axis], slip: fn([F64]) -> F64) -> List<Axis> {
   // The moves fill a box, and these are the radii of the ellipsoid through its corners.
   pads = axes.map(each => F64(axes.size).sqrt() * slip(each.direction))
-  ratios = List.filled_by(axes.size, i => pads[i] / axes[i].radius)
-  (some(highest), some(widest), some(longest)) =
-    (ratios.max(), pads.max(), axes.map(each => each.radius).max()) else return []
-
-  // For any t > 0, the sum of the two ellipsoids fits in radii of sqrt((1 + t) (r^2 + pad^2 / t)).
-  // The highest ratio is about the best t for the volume. The square root keeps a thin axis from
-  // lengthening the others by more than sqrt(widest * longest).
-  t = min(min(highest, (widest / longest).sqrt()), 1.0)
+  t = growth(axes, pads, 0.0) else return []
   List.filled_by(axes.size, i => {
     Axis { ..axes[i], radius: (1.0 + t).sqrt() * axes[i].radius.hypot(pads[i] / t.sqrt()) }
   })
+}
+
+// For any t > 0, the sum of two ellipsoids fits in radii of sqrt((1 + t) (r^2 + pad^2 / t)). This
+// chooses t, unless there are no axes.
+//
+// The highest ratio is about the best t for the volume. The square root keeps a thin axis from
+// lengthening the others by more than sqrt(widest * longest), or by the share `allowed`.
+fn growth(axes: [Axis], pads: [F64], allowed: F64) -> F64? {
+  highest = try List.filled_by(axes.size, i => pads[i] / axes[i].radius).max()
+  (widest, longest) = (try pads.max(), try axes.map(each => each.radius).max())
+  min(min(highest, max((widest / longest).sqrt(), allowed)), 1.0)
 }

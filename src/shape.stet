@@ -1,9 +1,10 @@
 // An ellipsoid, which may have fewer dimensions than the space that it's in.
 
-part image, nearest
+part image, nearest, rescale
 
 import math { tau }
 import ./axis { Axis, principal_axes, reach, squared_gauge }
+import ./frame { Frame }
 import ./problem { Problem }
 import ./rounding { Rounding }
 import ./span { Span }

@@ -90,6 +90,21 @@ test "the padding stays small over a thousand turns" {
   expect shape.normals.all(normal => normal.radius < 1e-10)
 }
 
+test "and over a thousand changes of unit" {
+  var rng = random.new(each(0..5))
+  var shape = around([[1.0, 3.0, 0.0, 7.0], [2.0, 5.0, 0.0, 7.0]]), units = List.filled(4, 1.0)
+  for _ in 0..1000 {
+    next = units.map(_ => (10.0).pow(40.0 * rng.float()))
+    factors = List.filled_by(4, i => next[i] / units[i])
+    shape = shape.transform(samples.diagonal(factors), [0.0, 0.0, 0.0, 0.0])
+    units = next
+  }
+
+  shape = shape.transform(samples.diagonal(units.map(x => 1.0 / x)), [0.0, 0.0, 0.0, 0.0])
+  expect shape.rank() == 1 and shape.volume_in_flat().is_near((5.0).sqrt(), 1e-6)
+  expect shape.normals.all(normal => normal.radius < 1e-8)
+}
+
 test "subnormal numbers in the matrix or the points lose no point" {
   (size, factor) = each((1.0, 5e-324), (5e-324, 1e300))
   points: Points = [[0.0, 0.0], [-82.0 * size, 0.0], [0.0, 238.0 * size]]
@@ -171,3 +186,8 @@ expect tilted_ellipse().project([[1.0, 0.0], [0.0, F64.infinity()]]) fails :not_
 expect tilted_ellipse().project([]).dimension() == 0
 expect tilted_ellipse().extent([0.0, 0.0]) fails :zero_direction(0)
 expect tilted_ellipse().extent([1.0]) fails :wrong_dimension(0)
+
+test "a huge segment that's seen in its own plane doesn't overflow" {
+  shadow = around([[1e301, 1e301], [1e301, 0.0]]).project([[0.0, 1.0], [-1.0, 0.0]])
+  expect shadow.rank() == 1 and shadow.contains([1e301, -1e301])
+}

@@ -25,6 +25,12 @@ fn any_map(edit rng: Rng, shape: Ellipsoid) -> AffineMap {
   AffineMap { matrix, shift }
 }
 
+// Of the maps that `any_map` draws, this is true of the changes of unit.
+fn AffineMap.keeps_scales(self) -> Bool {
+  diagonal = List.filled_by(@matrix.size, i => @matrix[i].get(i) else 0.0)
+  @shift.all(x => x == 0.0) and @matrix == samples.diagonal(diagonal)
+}
+
 fn longest_radius(shape: Ellipsoid) -> F64 {
   (shape.axes + shape.normals).map(axis => axis.radius).max() else 0.0
 }
@@ -54,10 +60,11 @@ fn AffineMap.allowance(self, shape: Ellipsoid) -> F64 {
   m * (2e-15 * (m + n) * largest + stretch * thickness)
 }
 
-// Returns the factor by which the identity map lengthens each axis of an upright ellipse.
+// Returns the factor by which the identity map lengthens each axis of an upright ellipse. With a
+// shift, it's padded as any other map is.
 fn growth_in_place(x: F64, y: F64, long: F64, short: F64) -> (F64, F64) {
   shape = around([[x + long, y], [x - long, y], [x, y + short], [x, y - short]])
-  image = shape.transform([[1.0, 0.0], [0.0, 1.0]], [0.0, 0.0])
+  image = shape.transform([[1.0, 0.0], [0.0, 1.0]], [each(0.0, 1.0), 0.0])
   (image.axes[0].radius / shape.axes[0].radius, image.axes[1].radius / shape.axes[1].radius)
 }
 
@@ -84,6 +91,7 @@ test "an image is the true one, with no more padding than README.md allows" (see
     radii = image.axes.map(axis => map.reach(shape.axes, axis.direction))
     (shortest, longest) = (radii.min() else 0.0, radii.max() else 0.0)
     thin_below = allowance.sqrt() * longest.sqrt()
+    share = if map.keeps_scales() { map.own_allowance(shape, image).1 } else { 0.0 }
     for i, radius in radii {
       limit = if shortest < thin_below {
         1.5 * allowance + thin_below
@@ -91,7 +99,7 @@ test "an image is the true one, with no more padding than README.md allows" (see
         radius * (allowance / shortest)
       }
 
-      expect radius <= image.axes[i].radius <= radius + limit
+      expect radius <= image.axes[i].radius <= radius + max(limit, share * radius)
     }
 
     expect image.normals.all(normal => normal.radius <= 4.0 * allowance)
@@ -206,4 +214,30 @@ test "a rescaled image holds the original's edge, and pads each coordinate as RE
       shape = image
     }
   }
+}
+
+test "a coordinate with few digits stays sharp beside a wide one, at a small cost in length" {
+  shape = around([[1e20, 1e12], [-1e20, 1e12], [0.0, 1e12 + 1.0], [0.0, 1e12 - 1.0]])
+  image = shape.transform([[3.0, 0.0], [0.0, 3.0]], [0.0, 0.0])
+  for i, axis in image.axes { expect 3.0 <= axis.radius / shape.axes[i].radius <= 3.003 }
+}
+
+test "a tilted needle keeps its length and its ranges through a change of units" {
+  needle = around([[0.6, 0.8], [-0.6, -0.8], [-0.8e-13, 0.6e-13], [0.8e-13, -0.6e-13]])
+  factor = each(1.0, 1e-30)
+  image = needle.transform([[1.0, 0.0], [0.0, factor]], [0.0, 0.0])
+  expect image.rank() == 2
+  for i, width in widths(image.axes, 2) {
+    expect (width / widths(needle.axes, 2)[i] / [1.0, factor][i]).is_near(1.0, 1e-6)
+  }
+}
+
+test "a change of units holds the edge of a shape that's nearly flat in several ways" {
+  rows: Points = [[1.0, 0.0, 0.0], [0.3, 1e-13, 0.0], [0.0, 0.0, 1.0]]
+  var rng = random.new(each(0..200))
+  shape = around(samples.mapped(samples.gaussian(edit rng, 6, 3), rows, [0.0, 0.0, 0.0]))
+  factors = [1.7, 0.9, 1e-20]
+  image = shape.transform(samples.diagonal(factors), [0.0, 0.0, 0.0])
+  points = List.filled_by(20, _ => edge_point(edit rng, shape))
+  expect samples.rescaled(points, factors).all(point => image.contains(point))
 }

@@ -116,3 +116,14 @@ test "a projection onto some coordinates is the fit of just those, in any units"
     ball.picked(picks).expect_ranges(shadow)
   }
 }
+
+test "a flat that slants within its margin stays flat through a change of units" {
+  // The last coordinate has few digits, which slants the flat of the first two toward it.
+  start = (10.0).pow(F64(each(500..900)) / 100.0)
+  rows: Points = [[1.0, 0.0], [0.7, 0.0], [0.4, 1.0]]
+  ball = Ball { rank: 2, rows, center: [0.0, 0.0, start] }
+  var rng = random.new(each(0..5))
+  units = [1e10, 1e10, 1e-10]
+  image = tight(ball.points(edit rng)).transform(samples.diagonal(units), [0.0, 0.0, 0.0])
+  ball.in_units(units).expect_ranges(image)
+}

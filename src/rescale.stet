@@ -1,0 +1,106 @@
+// Images that keep each coordinate on its own scale: changes of unit, and projections onto some of
+// the coordinates. These maps add no coordinate to another, so a wide one needn't blur the rest.
+
+part of shape
+
+// Returns whether a map only multiplies each coordinate by its own nonzero factor, or only picks
+// some of the coordinates, with either sign.
+fn only_rescales(matrix: [Vector], shift: [F64]) -> Bool {
+  if shift.any(x => x != 0.0) { return false }
+
+  var columns = List<Size>()
+  for row in matrix {
+    column = row.find_where(x => x != 0.0) else return false
+    if columns.has(column) or row[column + 1..].any(x => x != 0.0) { return false }
+    columns.push(column)
+  }
+
+  is_diagonal = columns.is_sorted() and matrix.all(row => row.size == matrix.size)
+  is_diagonal or matrix.all(row => only_picks(row))
+}
+
+fn only_picks(row: [F64]) -> Bool { row.all(x => x == 0.0 or x.abs() == 1.0) }
+
+fn Ellipsoid.rescaled(self, matrix: [Vector]) -> Ellipsoid fails Problem {
+  center = matrix.map(row => vector.dot(row, @center))
+  body = mapped_generators(@axes, matrix)
+  margin = mapped_generators(@normals, matrix)
+
+  // Rounding gets no finer below the smallest normal number.
+  before = axis.widths(@axes + @normals, @dimension()).map(x => max(x, F64.smallest_normal()))
+  widths = matrix.map(row => vector.dot(row, before).abs())
+  flat = flat_of(body, margin, Rounding.per_coordinate(center, widths, @dimension()))
+
+  // A product rounds the center and a point by half an epsilon each, and picking rounds neither.
+  var moves = Rounding.per_coordinate(center.map(_ => 0.0), widths, @dimension()).moves()
+  for i, row in matrix {
+    if not only_picks(row) { moves[i][i] += F64.epsilon() * center[i].abs() }
+  }
+
+  // The map can tip the margin into the new flat, and leave a sliver of the body outside it. The
+  // sum of three ellipsoids fits in sqrt(3) times the one that all their generators make.
+  rounding = around_box(moves) + around_box(mapped_generators(@leeway(), matrix))
+  along = all_scaled(rounding + margin, (3.0).sqrt())
+  across = all_scaled(rounding + body, (3.0).sqrt())
+
+  // A coordinate with few digits grows by only about its blur, if the rest may grow by that share.
+  blurs = axis.widths(principal_axes(along, copy flat.directions), center.size)
+  blur = List.filled_by(center.size, i => blurs[i] / (widths[i] + moves[i][i])).max() else 0.0
+  assemble(
+    center,
+    widened(body, along, flat.directions, blur),
+    widened(margin, across, flat.normals, 1.0),
+  )
+}
+
+// Finds the flat that the mapped axes span.
+fn flat_of(body: [Vector], margin: [Vector], error: Rounding) -> Frame {
+  // A fit's flat may slant through its points by as much as its margin, and a tip of its ellipsoid
+  // magnifies that by up to the root of the rank. A slant mustn't become a dimension.
+  slant = all_scaled(margin, F64(body.size).sqrt())
+  var frame = Frame(error, slant + error.moves())
+
+  // An overflow counts as flat, so that `assemble` gets to refuse it.
+  frame.fit(body, each => not reach(body, each) > error.along(each) + reach(slant, each))
+  frame
+}
+
+// Returns how much further along each axis and normal a point may be than `contains` finds it to
+// be. Its sums are rounded, and the directions aren't exactly orthonormal.
+fn Ellipsoid.leeway(self) -> List<Axis> {
+  all = @axes + @normals
+  errors = vector.scaled(axis.widths(all, @dimension()), F64(@dimension() + 2) * F64.epsilon())
+  List.filled_by(all.size, i => {
+    direction = all[i].direction
+    var radius = vector.dot(direction.map(x => x.abs()), errors)
+    for j, other in all {
+      radius += (vector.dot(direction, other.direction) - F64(Int(i == j))).abs() * other.radius
+    }
+
+    Axis { direction, radius }
+  })
+}
+
+// Returns axes that hold each point of the generators' ellipsoid after it's moved within that of
+// the slips, as projected on the span of `basis`. Unlike `padded`, it adds the slips before it
+// chooses the axes, so widening a thin axis doesn't widen a narrow coordinate that slopes with it.
+fn widened(generators: [Vector], slips: [Vector], basis: [Vector], blur: F64) -> List<Axis> {
+  axes = principal_axes(generators, copy basis)
+  t = growth(axes, axes.map(each => reach(slips, each.direction)), blur) else return []
+
+  // A slip can be far longer than its projection, and mustn't overflow when it's magnified.
+  scale = if vector.longest(slips) > 1e290 { (1.0).ldexp(-64) } else { 1.0 }
+  sum = all_scaled(generators, scale * (1.0 + t).sqrt())
+    + all_scaled(slips, scale * (1.0 + 1.0 / t).sqrt())
+
+  // Turning away from a thin axis of `basis` cancels digits, which a second pass restores.
+  rough = principal_axes(sum, copy basis).map(each => each.direction)
+  principal_axes(sum, rough).map(each => Axis { ..each, radius: each.radius / scale })
+}
+
+// Returns the generators of the ellipsoid through the corners of a box.
+fn around_box(sides: [Vector]) -> List<Vector> { all_scaled(sides, F64(sides.size).sqrt()) }
+
+fn all_scaled(vectors: [Vector], factor: F64) -> List<Vector> {
+  vectors.map(each => vector.scaled(each, factor))
+}
