@@ -101,3 +101,8 @@ test "changing units before a fit or after it gives the same ellipse and range" 
   (low, high) = shape.extent([0.0, 1.0])
   expect is_about(low, 11.456e-15) and is_about(high, 28.544e-15)
 }
+
+test "the nearest part to one with too much capacitance has the most that's allowed" {
+  nearest = tight(parts).ellipsoid.nearest_point([2.4e9, 1.2e-12])
+  expect is_about(nearest[0], 2.4e9) and is_about(nearest[1], 1.1e-12)
+}
