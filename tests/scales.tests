@@ -4,6 +4,7 @@ import ellipsoid
 import math
 import random { Rng }
 import ./balls { Ball, any_ball }
+import ./exact { Exact }
 import ./samples { Points }
 import ./shapes { around }
 
@@ -126,4 +127,20 @@ test "a flat that slants within its margin stays flat through a change of units"
   units = [1e10, 1e10, 1e-10]
   image = tight(ball.points(edit rng)).transform(samples.diagonal(units), [0.0, 0.0, 0.0])
   ball.in_units(units).expect_ranges(image)
+}
+
+test "a point that's beyond the shape along its flat is nearest to the boundary, in any units" (
+  seed: u32,
+) {
+  var rng = random.new(seed)
+  for _ in 0..10 {
+    ball = ball_in_any_units(edit rng)
+    shape = tight(ball.points(edit rng))
+    nearest = shape.nearest_point(ball.any_point(edit rng, 1.01 + rng.float()))
+    squared = shape.axes.sum(axis => {
+      exact.height(nearest, shape.center, axis.direction).ratio_to(Exact(axis.radius)).powi(2)
+    })
+
+    expect squared.is_near(1.0, 1e-5)
+  }
 }
