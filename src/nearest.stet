@@ -18,7 +18,7 @@ pub fn Ellipsoid.nearest_point(self, point: [F64]) -> List<F64> fails Problem {
 
   // A point on the boundary may round to one outside it, so this aims further in until it doesn't.
   // At worst no axis is left, and the answer is the center.
-  error = Rounding(@center, @longest_radius(), @dimension())
+  error = Rounding.per_coordinate(@center, axis.widths(@axes, @dimension()), @dimension())
   for doublings in -4..64 {
     inset = @axes.map(each => Axis {
       ..each,
