@@ -1,8 +1,6 @@
 # Notes
 
 ## Open questions about the spec
-- **What is a "projection"?** It could be the ellipsoid's shadow on a subspace, or a point's
-  projection onto the ellipsoid. The package offers both.
 - **Should units decide how sharp a flat fit is, if a wide coordinate has few digits?** Axes and
   normals are perpendicular in the caller's units, so a point's place along a flat is read from its
   widest coordinates. If those are known to only 1 part in 1,000 of their spread, the ends of the
@@ -12,25 +10,6 @@
   Both are asked for, and they clash if a narrow coordinate varies only in about its last seven
   digits: once it's rounded, the ends of the long axis no longer fit. The coordinate is kept, and the
   other axes grow by the share that its rounding is of its width, such as 0.03% at 1e12 ± 1.
-- **What is the "excess" of flat data,** whose volume is 0? It's measured inside the flat: by length
-  on a line, by area on a plane, and so on.
-- **Should a very thin image keep its length or its volume?** Padding it for rounding has to cost
-  one of them. The package favors length, so a shape that's nearly as thin as its rounding can get
-  thousands of times as wide.
-- **Should an image keep a small coordinate sharp beside a huge one?** A fit does, but a tilted image
-  is padded for its largest coordinate. Shifting an ellipse with radii of 10 and 5 by 1.7e18 in x
-  takes its reach in y from 8.5 to 8,215. That's within README.md's limit. Doing better would mean
-  choosing an image's axes by its rounding as well as by its shape.
-- **Must the search be Khachiyan's alone?** It crawls when more points are almost on the boundary
-  than the fit needs. Eleven points of a circle, rounded to six places, run out of steps at 1e-7.
-  Finishing with Newton's method should be far faster, but would be a second solver.
-- **Should asking for more never give less?** The last fit is returned, and not the best so far. So
-  one more step can give a larger ellipsoid. What rounding costs a fit is also partly luck, so close
-  to that limit a request may get `:out_of_precision` though a stricter one happens to be met.
-  Ruling those out would mean building and comparing a fit at every step.
-- **Which points "shape" a fit?** The supporting points are those with weight, which set its center
-  and proportions and justify its bound. It's then scaled to reach the outermost point, which may
-  have no weight, as in about 1 fit in 100 at an excess of 0.01. Listing it would allow a weight of 0.
 
 ## Rules that must always hold
 1. Every point that I gave passes the result's own containment test, even if the search stopped early.
