@@ -36,6 +36,7 @@
 - Each image or projection is padded for rounding, so even the identity map grows a shape,
   and an axis no longer than that rounding becomes a normal. A fit's bound isn't carried to an image.
 - A `transform` that only picks coordinates, with factors of 1 or -1 and no shift, counts as a
-  projection onto them. One that also scales them, or scales and reorders them, is padded like any other.
+  projection onto them. One that both scales them and drops or reorders some is padded
+  like any other map.
 - Directions count as perpendicular if the cosine between them is within 1e-6 of 0.
 - A volume beyond the range of an F64 is reported as infinity or 0. The bound doesn't depend on it.
