@@ -43,8 +43,13 @@ test "thin and flat data keeps its rank in any units, beside coordinates with fe
     var points = samples.tilted(edit rng, 20, spreads, 0.0)
     for _ in 0..rng.below(4) {
       // Each of these follows from the others, and may barely depend on some of them.
-      start = [0.0, (10.0).pow(17.0 * rng.float())][rng.below(2)]
       slopes = spreads.map(_ => rng.normal() * [1.0, (10.0).pow(-12.0 * rng.float())][rng.below(2)])
+
+      // It's at least as large as its terms, or their rounding could be a dimension of its own.
+      terms = points.map(
+        point => math.dot(slopes.map(x => x.abs()), point[..slopes.size].map(x => x.abs()))
+      )
+      start = max([0.0, (10.0).pow(17.0 * rng.float())][rng.below(2)], terms.max() else 0.0)
       for edit point in points { point.push(start + math.dot(slopes, point[..slopes.size])) }
     }
 

@@ -106,3 +106,14 @@ test "the nearest part to one with too much capacitance has the most that's allo
   nearest = tight(parts).ellipsoid.nearest_point([2.4e9, 1.2e-12])
   expect is_about(nearest[0], 2.4e9) and is_about(nearest[1], 1.1e-12)
 }
+
+test "noise that's left when large terms cancel is a dimension too" {
+  // The last coordinate is x / 1000, but with x's rounding, which is far more than its own.
+  points = List.filled_by(20, i => {
+    x = F64(i) / 7.0
+    copy [x, 1.001 * x - x][..]
+  })
+
+  expect ellipsoid.enclose(points, 0.1).best_effort().ellipsoid.rank() == 2
+  expect tight(points.map(point => copy [point[0], point[0] / 1000.0][..])).ellipsoid.rank() == 1
+}
