@@ -47,8 +47,11 @@ pub fn principal_axes(generators: [Vector], take basis: List<Vector>) -> List<Ax
   scale = vector.longest(components)
   if scale > 0.0 {
     var rows = components.map(row => row.map(x => x / scale))
+
+    // A row is only noise once it has lost all of its own digits, or its square would underflow.
+    floors = rows.map(row => max(1e-40 * dot(row, row), 1e-280))
     for _ in 0..max_sweeps {
-      if not sweep(edit rows, edit basis) { break }
+      if not sweep(edit rows, floors, edit basis) { break }
     }
   }
 
@@ -56,12 +59,12 @@ pub fn principal_axes(generators: [Vector], take basis: List<Vector>) -> List<Ax
 }
 
 // Makes each pair of rows perpendicular in turn, and turns the basis with them. Returns whether any
-// pair needed it.
-fn sweep(edit rows: [Vector], edit basis: [Vector]) -> Bool {
+// pair needed it. A row is left alone once its squared length is under its floor.
+fn sweep(edit rows: [Vector], floors: [F64], edit basis: [Vector]) -> Bool {
   var has_turned = false
   for j in 0..rows.size {
     for i in 0..j {
-      (cosine, sine) = separating_turn(rows[i], rows[j]) else continue
+      (cosine, sine) = separating_turn(rows[i], rows[j], floors[i], floors[j]) else continue
       rows.edit_two(i, j, (a, b) => vector.rotate(edit a, edit b, cosine, sine))
       basis.edit_two(i, j, (a, b) => vector.rotate(edit a, edit b, cosine, sine))
       has_turned = true
@@ -73,9 +76,9 @@ fn sweep(edit rows: [Vector], edit basis: [Vector]) -> Bool {
 
 // Returns the cosine and sine of the smallest turn that makes two rows perpendicular, or none if
 // they already are, as far as rounding can tell.
-fn separating_turn(a: [F64], b: [F64]) -> (F64, F64)? {
+fn separating_turn(a: [F64], b: [F64], a_floor: F64, b_floor: F64) -> (F64, F64)? {
   (aa, ab, bb) = (dot(a, a), dot(a, b), dot(b, b))
-  has_vanished = min(aa, bb) < 1e-280
+  has_vanished = aa < a_floor or bb < b_floor
   if has_vanished or ab.abs() <= 2.0 * F64.epsilon() * aa.sqrt() * bb.sqrt() { return none }
 
   cotangent = (aa - bb) / (2.0 * ab)  // This is of twice the angle.
