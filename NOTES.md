@@ -1,15 +1,7 @@
 # Notes
 
 ## Open questions about the spec
-- **Should units decide how sharp a flat fit is, if a wide coordinate has few digits?** Axes and
-  normals are perpendicular in the caller's units, so a point's place along a flat is read from its
-  widest coordinates. If those are known to only 1 part in 1,000 of their spread, the ends of the
-  shape are that blurred in the narrow ones too, and a request for less gets `:out_of_precision`.
-  In other units it might be met. Doing better would take normals that are oblique to the axes.
-- **Should a change of units keep a very thin image's length, or a coordinate that has few digits?**
-  Both are asked for, and they clash if a narrow coordinate varies only in about its last seven
-  digits: once it's rounded, the ends of the long axis no longer fit. The coordinate is kept, and the
-  other axes grow by the share that its rounding is of its width, such as 0.03% at 1e12 ± 1.
+None.
 
 ## Rules that must always hold
 1. Every point that I gave passes the result's own containment test, even if the search stopped early.
@@ -21,11 +13,17 @@
 6. A projection or an affine image still holds the images of my points, and is padded by no more
    than README.md says. An extent along a coordinate, a projection onto coordinates and a change of
    units keep every coordinate on its own scale.
-7. Input that has no answer is refused with a reason. I never get a shape or an extent with a NaN
-   or an infinity.
+7. Input that has no answer is refused with a reason. I never get a shape, an extent, a contact or a
+   hit with a NaN or an infinity, and every call ends.
 8. I'm told that precision ran out only when more steps couldn't improve the weights.
 9. My choice of units doesn't decide whether my data is flat, or which parts pass, beyond rounding
    and the excess that I allowed. README.md gives the limit on how far apart the units may be.
+10. If I'm told apart or clear, no point belongs to both shapes, at rest or anywhere along the move.
+    The gap is never overstated, and a hit is never late.
+11. If I'm told overlapping, both shapes contain the point that I'm given. So swapping the shapes
+    never turns overlapping into apart.
+12. I'm told touching only when rounding can't settle it. Units change neither the kind of answer
+    nor the share of a move, beyond rounding.
 
 ## Other rules
 - In d dimensions, a direction is flat if the spread along it is within about 4 d rounding errors of
@@ -40,3 +38,5 @@
   like any other map.
 - Directions count as perpendicular if the cosine between them is within 1e-6 of 0.
 - A volume beyond the range of an F64 is reported as infinity or 0. The bound doesn't depend on it.
+- In a collision, a shape is all that its `contains` accepts, so a flat one is as thick as its normals.
+- Two shapes are too far apart if the distance between their centers overflows, whatever their gap.
