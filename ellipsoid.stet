@@ -14,8 +14,10 @@ import ./src/span { Span }
 import ./src/support
 
 pub type Axis = axis.Axis
+pub type Contact = shape.Contact
 pub type Ellipsoid = shape.Ellipsoid
 pub type Problem = problem.Problem
+pub type Separation = shape.Separation
 pub type Support = support.Support
 
 pub const default_max_steps = 1_000_000

@@ -20,28 +20,36 @@ pub fn Ellipsoid.nearest_point(self, point: [F64]) -> List<F64> fails Problem {
   // At worst no axis is left, and the answer is the center.
   error = Rounding.per_coordinate(@center, axis.widths(@axes, @dimension()), @dimension())
   for doublings in -4..64 {
-    inset = @axes.map(each => Axis {
-      ..each,
-      radius: each.radius - error.along(each.direction).ldexp(doublings),
-    })
-
-    nearest = nearest_within(inset.filter(each => each.radius > 0.0), @center, point)
+    axes = inset(@axes, error, doublings).filter(each => each.radius > 0.0)
+    nearest = nearest_within(axes, @center, point)
     if @contains(nearest) { return nearest }
   }
 
   panic("an ellipsoid doesn't contain its center")
 }
 
+// Shortens each axis by its rounding, doubled this many times, until nothing is left of it.
+fn inset(axes: [Axis], error: Rounding, doublings: Int) -> List<Axis> {
+  axes.map(each => Axis {
+    ..each,
+    radius: max(each.radius - error.along(each.direction).ldexp(doublings), 0.0),
+  })
+}
+
 fn nearest_within(axes: [Axis], center: [F64], point: [F64]) -> Vector {
   heights = axes.map(each => vector.height(point, center, each.direction))
-  shares = nearest_shares(axes.map(each => each.radius), heights)
-  var nearest = List.filled(center.size, 0.0)
+  point_at(center, axes, nearest_shares(axes.map(each => each.radius), heights))
+}
+
+// Returns the point that's `shares[i]` radii from the center along each axis.
+fn point_at(center: [F64], axes: [Axis], shares: [F64]) -> Vector {
+  var point = List.filled(center.size, 0.0)
   for i, each in axes {
-    vector.add_scaled(edit nearest, each.direction, shares[i] * each.radius)
+    vector.add_scaled(edit point, each.direction, shares[i] * each.radius)
   }
 
-  vector.add_scaled(edit nearest, center, 1.0)
-  nearest
+  vector.add_scaled(edit point, center, 1.0)
+  point
 }
 
 // Takes a point's height along each axis, and returns those of the nearest point, in radii.

@@ -8,6 +8,7 @@ pub type Problem =
   | zero_direction(Size)
   | not_perpendicular(Size)
   | overflow
+  | different_dimensions
 
 pub Problem is Shown {
   fn text(self) -> Text {
@@ -20,6 +21,7 @@ pub Problem is Shown {
       :zero_direction(index) => "the direction at index {index} is zero"
       :not_perpendicular(index) => "the direction at index {index} is oblique to an earlier one"
       :overflow => "a distance is too large for an F64"
+      :different_dimensions => "the two shapes have different numbers of coordinates"
     }
   }
 }

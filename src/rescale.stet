@@ -67,7 +67,7 @@ fn flat_of(body: [Vector], margin: [Vector], error: Rounding) -> Frame {
 
 // Returns how much further along each axis and normal a point may be than `contains` finds it to
 // be. Its sums are rounded, and the directions aren't exactly orthonormal.
-fn Ellipsoid.leeway(self) -> List<Axis> {
+internal fn Ellipsoid.leeway(self) -> List<Axis> {
   all = @axes + @normals
   errors = vector.scaled(axis.widths(all, @dimension()), F64(@dimension() + 2) * F64.epsilon())
   List.filled_by(all.size, i => {

@@ -1,13 +1,15 @@
 // An ellipsoid, which may have fewer dimensions than the space that it's in.
 
-part image, nearest, rescale
+part contact, image, nearest, rescale
 
 import math { tau }
 import ./axis { Axis, principal_axes, reach, squared_gauge }
 import ./frame { Frame }
+import ./pair { Pair, Plane }
 import ./problem { Problem }
 import ./rounding { Rounding }
 import ./span { Span }
+import ./split { Split }
 import ./support { Support }
 import ./vector { Vector }
 

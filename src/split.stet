@@ -87,7 +87,7 @@ fn Split.of(parts: [Part], offset: [F64]) -> Split? {
   Split { round, target, scale: length(heights), width, starts, trial, barrier: 1.0 }
 }
 
-// Returns the size of the largest of `moves`, which the gauge can't be above.
+// Returns the size of the largest move, which the gauge can't be above.
 pub fn Split.upper(self) -> F64 { @scale * @trial.largest().sqrt() }
 
 // Returns how far the offset reaches along `direction`, over how far the sum does. The gauge can't
@@ -98,12 +98,14 @@ pub fn Split.lower(self) -> F64 {
   @scale * @trial.mean / reach
 }
 
-// Returns, for each part, how much of each of its generators is used. They add up to the offset.
-pub fn Split.moves(self) -> List<Vector> {
-  List.filled_by(@trial.weights.size, k => {
-    own = @trial.weighted[@starts[k]..@starts[k + 1]]
-    vector.scaled(own, @scale / @trial.weights[k].sqrt())
-  })
+// Returns how much of each generator is used, part by part. That adds up to the offset.
+pub fn Split.shares(self) -> Vector {
+  var shares = copy @trial.weighted
+  for k, weight in @trial.weights {
+    for i in @starts[k]..@starts[k + 1] { shares[i] *= @scale / weight.sqrt() }
+  }
+
+  shares
 }
 
 // Returns the unit vector for which `lower` holds.

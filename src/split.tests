@@ -12,13 +12,13 @@ test "two circles share an offset in proportion to their radii, at any scale" {
   scale = each(1e-305, 1.0, 1e305)
   split = best([circle(scale), circle(4.0 * scale)], [6.0 * scale, 8.0 * scale])
   expect split.lower().is_near(2.0, 1e-14) and split.upper().is_near(2.0, 1e-14)
-  expect split.moves().all(move => length(vector.difference(move, [1.2, 1.6])) < 1e-14)
+  expect length(vector.difference(split.shares(), [1.2, 1.6, 1.2, 1.6])) < 1e-14
   expect split.direction() is some(found) and length(vector.difference(found, [0.6, 0.8])) < 1e-14
 }
 
 test "two segments make a box, whose gauge is that of the side that's crossed" {
   split = best([[[1.0, 0.0]], [[0.0, 1e-90]]], [0.5, -3e-90])
-  expect split.upper().is_near(3.0, 1e-14) and split.moves()[0][0].is_near(0.5, 1e-14)
+  expect split.upper().is_near(3.0, 1e-14) and split.shares()[0].is_near(0.5, 1e-14)
 }
 
 expect search([circle(1.0)], [0.0, 0.0], _ => false) is none
@@ -57,12 +57,13 @@ test "the moves add up to the offset, and the direction shows that none could be
     split = search(parts, offset, _ => false) else continue
 
     gauge = split.upper()
-    moves = split.moves()
+    shares = split.shares()
     expect split.lower().is_near(gauge, 1e-14 * gauge)
-    expect moves.all(move => length(move) <= gauge * (1.0 + 1e-15))
+    for k in 0..parts.size {
+      expect length(shares[split.starts[k]..split.starts[k + 1]]) <= gauge * (1.0 + 1e-15)
+    }
 
     errors = List.filled_by(dimension, i => 1e-14 * gauge * length(generators.map(each => each[i])))
-    shares = moves.flat_map(move => move)
     for i, x in offset {
       expect dot(generators.map(each => each[i]), shares).is_near(x, errors[i])
     }

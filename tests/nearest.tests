@@ -1,14 +1,8 @@
 import ellipsoid { Axis }
 import math
 import random
-import ./samples
+import ./samples { is_near, minus }
 import ./shapes { any_cloud, around, tilted_ellipse }
-
-fn minus(a: [F64], b: [F64]) -> List<F64> { List.filled_by(a.size, i => a[i] - b[i]) }
-
-fn is_near(a: [F64], b: [F64], tolerance: F64) -> Bool {
-  minus(a, b).all(x => x.abs() <= tolerance)
-}
 
 expect tilted_ellipse().nearest_point([11.0, 21.0]) == [11.0, 21.0]
 expect is_near(tilted_ellipse().nearest_point([22.0, 36.0]), [16.0, 28.0], 1e-12)

@@ -37,3 +37,34 @@ pub fn point_at(center: [F64], axes: [Axis], shares: [F64], scale: F64) -> List<
 
   List.filled_by(center.size, j => center[j] + scale * offset[j])
 }
+
+// Returns the fit of these points, with an excess of 1e-9.
+pub fn fitted(points: Points) -> Ellipsoid {
+  ellipsoid.enclose(points, 1e-9).best_effort().ellipsoid
+}
+
+// Returns the fit of the center plus and minus each half-axis.
+pub fn spanned(center: [F64], half_axes: Points) -> Ellipsoid {
+  var points = Points()
+  for half in half_axes {
+    for sign in [1.0, -1.0] {
+      points.push(List.filled_by(center.size, i => center[i] + sign * half[i]))
+    }
+  }
+
+  fitted(points)
+}
+
+pub fn circle(x: F64, y: F64, radius: F64 = 1.0) -> Ellipsoid {
+  spanned([x, y], [[radius, 0.0], [0.0, radius]])
+}
+
+// It's level, has a radius of 1, and is this far above zero.
+pub fn disc(height: F64 = 0.0) -> Ellipsoid {
+  spanned([0.0, 0.0, height], [[1.0, 0.0, 0.0], [0.0, 1.0, 0.0]])
+}
+
+// A tolerance region whose coordinates are 1e20 times as wide as each other.
+pub fn region(hertz: F64, farads: F64) -> Ellipsoid {
+  spanned([hertz, farads], [[1e7, 0.0], [0.0, 1e-13]])
+}

@@ -1,0 +1,106 @@
+// Two ellipsoids, and the search for a plane between them.
+//
+// Each shape is all that its `contains` accepts, which is the sum of the ellipsoid of its axes and
+// that of its normals. A search only proposes a direction. The gap along it is then measured from
+// the shapes themselves, less all that rounding could add, so a poor search can't overstate it.
+
+import ./axis { Axis, reach }
+import ./problem { Problem }
+import ./rounding { Rounding }
+import ./shape { Ellipsoid }
+import ./split { Part, Split }
+import ./vector { Vector, dot }
+
+// Each round finds a better plane by Newton's method, so a few are usually enough. Units that are
+// far apart can take dozens. This only ends a search that's stuck.
+pub const max_rounds = 1000
+
+pub type Pair {
+  // The axes and normals of the first shape and then of the second, without any list that's empty.
+  pub readonly parts: List<Part>,
+
+  // From the first center to the second.
+  pub readonly offset: Vector,
+
+  // How far the parts reach together in each coordinate.
+  widths: Vector,
+
+  // The half-sides of boxes that hold how far `contains` may go beyond the parts.
+  leeway: List<Vector>,
+}
+
+// Along this unit vector, all of the second shape is at least `gap` beyond all of the first.
+pub type Plane { pub readonly direction: Vector, pub readonly gap: F64 }
+  claim @gap > 0.0 and @gap.is_finite() and vector.is_finite(@direction)
+
+// What a search found: the split that it ended with, and the plane that it led to, if any.
+pub data Probe { split: Split?, plane: Plane? }
+
+pub fn Pair.new(first: Ellipsoid, second: Ellipsoid) -> Pair fails Problem {
+  if first.dimension() != second.dimension() { fail :different_dimensions }
+
+  var parts = List<Part>(), widths = List.filled(first.dimension(), 0.0)
+  for axes in [first.axes[..], first.normals[..], second.axes[..], second.normals[..]] {
+    if axes.is_empty() { continue }
+
+    parts.push(generators(axes, 1.0))
+    vector.add_scaled(edit widths, axis.widths(axes, widths.size), 1.0)
+  }
+
+  offset = vector.difference(second.center, first.center)
+  span = List.filled_by(offset.size, i => offset[i].abs() + widths[i])
+  if not vector.length(span).is_finite() { fail :overflow }
+
+  // The leeway is only right to first order, and is rounded itself, so it's doubled.
+  leeway = generators(first.leeway(), 2.0) + generators(second.leeway(), 2.0)
+  Pair { parts, offset, widths, leeway }
+}
+
+fn generators(axes: [Axis], factor: F64) -> Part {
+  axes.map(each => vector.scaled(each.direction, factor * each.radius))
+}
+
+// Looks for a plane whose gap is more than `distance`. If the split's gauge is at most 1, there's
+// none beyond rounding, and its shares lead to points that are about that near.
+pub fn Pair.probe(self, distance: F64) -> Probe fails Problem {
+  blur = @blur()
+
+  // The search allows for more rounding than the measuring does. So a direction that looks better
+  // to it really is, and it never chases its own noise.
+  padding = 1.5 * F64(blur.size).sqrt()
+  var parts = @parts + [blur.map(side => vector.scaled(side, padding))]
+  if distance > 0.0 {
+    parts.push(vector.standard_basis(@offset.size).map(each => vector.scaled(each, distance)))
+  }
+
+  found = split.search(parts, @offset, each => is_settled(each))
+    else return Probe { split: none, plane: none }
+
+  if not found.upper().is_finite() { fail :overflow }
+  Probe { plane: @plane_along(found.direction() else [], blur), split: found }
+}
+
+// Returns whether the offset is inside the sum, or the direction is nearly the best for showing
+// that it isn't.
+fn is_settled(found: Split) -> Bool {
+  found.upper() <= 1.0 or found.lower() - 1.0 >= 0.9 * (found.upper() - 1.0)
+}
+
+// Returns the half-sides of boxes that hold the rounding in `contains` and in measuring a gap.
+fn Pair.blur(self) -> List<Vector> {
+  @leeway + Rounding.per_coordinate(@offset, @widths, @offset.size).moves()
+}
+
+fn Pair.plane_along(self, take direction: Vector, blur: [Vector]) -> Plane? {
+  if direction.size != @offset.size { return none }
+
+  gap = dot(direction, @offset)
+    - @parts.sum(part => reach(part, direction))
+    - blur.sum(side => dot(side, direction).abs())
+
+  if gap > 0.0 and gap.is_finite() and vector.is_finite(direction) {
+    Plane { direction, gap }
+  } else {
+    none
+  }
+}

@@ -1,0 +1,85 @@
+// Pairs of shapes at rest, whose answers are known.
+
+import ellipsoid { Ellipsoid, Problem, Separation }
+import ./samples { is_near }
+import ./shapes { circle, disc, fitted, region, spanned }
+
+// Expects an overlap in either order, and returns the point.
+fn overlap(first: Ellipsoid, second: Ellipsoid) -> List<F64> {
+  expect second.contact(first) is :overlapping(_)
+  :overlapping(point) = first.contact(second) else panic("they should overlap")
+  expect first.contains(point) and second.contains(point)
+  point
+}
+
+fn apart(first: Ellipsoid, second: Ellipsoid, gap: F64) -> Separation {
+  :apart(found) = first.contact(second) else panic("they should be apart")
+  expect found.gap.is_near(gap, 1e-4 * gap)
+  expect first.contains(found.on_first) and second.contains(found.on_second)
+  found
+}
+
+test "tilted ellipses are apart though their boxes overlap, in either order" {
+  first = spanned([0.0, 0.0], [[8.0, 6.0], [-3.0, 4.0]])
+  second = spanned([-7.2, 9.6], [[8.0, 6.0], [-3.0, 4.0]])
+  found = apart(first, second, 2.0)
+  expect is_near(found.direction, [-0.6, 0.8], 1e-6)
+  expect is_near(found.on_first, [-3.0, 4.0], 1e-6) and is_near(found.on_second, [-4.2, 5.6], 1e-6)
+  expect is_near(apart(second, first, 2.0).direction, [0.6, -0.8], 1e-6)
+}
+
+test "the nearest points needn't be on the line between the centers" {
+  found = apart(spanned([0.0, 0.0], [[16.0, 0.0], [0.0, 9.0]]), circle(18.8, 13.4, 5.0), 5.0)
+  expect is_near(found.direction, [0.6, 0.8], 1e-6)
+  expect is_near(found.on_first, [12.8, 5.4], 1e-6) and is_near(found.on_second, [15.8, 9.4], 1e-6)
+}
+
+test "an ellipse overlaps one that crosses it, itself, and one inside it" {
+  long = spanned([0.0, 0.0], [[10.0, 0.0], [0.0, 1.0]])
+  _ = overlap(long, spanned([6.0, 6.0], [[1.0, 0.0], [0.0, 10.0]]))
+  _ = overlap(long, long)
+  _ = overlap(long, circle(3.0, 0.0, 0.1))
+}
+
+test "circles that all but touch are told apart" {
+  _ = overlap(circle(0.0, 0.0), circle(1.9999, 0.0))
+  _ = apart(circle(0.0, 0.0), circle(2.0001, 0.0), 0.0001)
+  expect circle(0.0, 0.0).contact(circle(2.0, 0.0)) is :touching | :overlapping(_)
+}
+
+test "flat shapes cross, or pass each other by" {
+  point = overlap(disc(), fitted([[0.5, 0.0, -0.7], [0.5, 0.0, 1.3]]))
+  expect is_near(point, [0.5, 0.0, 0.0], 1e-12)
+  _ = apart(disc(), disc(1e-9), 1e-9)
+  _ = apart(
+    fitted([[-1.0, 0.0, 0.0], [1.0, 0.0, 0.0]]),
+    fitted([[0.0, -1.0, 3.0], [0.0, 1.0, 3.0]]),
+    3.0,
+  )
+}
+
+test "a single point overlaps itself, and is apart from another" {
+  point = fitted([[1.0, 2.0]])
+  expect overlap(point, point) == [1.0, 2.0]
+  _ = apart(point, fitted([[4.0, 6.0]]), 5.0)
+}
+
+test "shares that add up to 100 overlap within their flat" {
+  first = fitted([[50.0, 30.0, 20.0], [40.0, 40.0, 20.0], [40.0, 30.0, 30.0]])
+  second = fitted([[46.0, 32.0, 22.0], [36.0, 42.0, 22.0], [36.0, 32.0, 32.0]])
+  expect first.rank() == 2 and second.rank() == 2
+  _ = overlap(first, second)
+}
+
+test "hertz don't drown out farads" {
+  _ = overlap(region(2.4e9, 1e-12), region(2.413e9, 1.13e-12))
+  expect apart(region(2.4e9, 1e-12), region(2.415e9, 1.15e-12), 1.7712e-14).gap < 1.772e-14
+}
+
+test "shapes with no coordinates share their one point" {
+  expect overlap(fitted([[]]), fitted([[]])).is_empty()
+}
+
+expect circle(0.0, 0.0).contact(disc()) fails :different_dimensions
+expect fitted([[-1e308]]).contact(fitted([[1e308]])) fails :overflow
+expect "{Problem.different_dimensions}" == "the two shapes have different numbers of coordinates"
