@@ -16,9 +16,11 @@ import ./src/support
 pub type Axis = axis.Axis
 pub type Contact = shape.Contact
 pub type Ellipsoid = shape.Ellipsoid
+pub type Hit = shape.Hit
 pub type Problem = problem.Problem
 pub type Separation = shape.Separation
 pub type Support = support.Support
+pub type Sweep = shape.Sweep
 
 pub const default_max_steps = 1_000_000
 

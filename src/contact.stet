@@ -37,7 +37,7 @@ fn separation(first: Ellipsoid, second: Ellipsoid, both: Pair, take widest: Plan
     found = probe.split else panic("shapes that are apart have the same center")
     shares = found.shares()
     if probe.plane is some(plane) and plane.gap > widest.gap { widest = plane } else { break }
-    if found.upper() <= 1.0 { break }
+    if probe.is_last() { break }
   }
 
   (forward, backward) = own_shares(shares, first.dimension())

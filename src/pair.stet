@@ -22,6 +22,9 @@ pub type Pair {
   // From the first center to the second.
   pub readonly offset: Vector,
 
+  // The size of the terms that were summed for each coordinate of the offset.
+  magnitudes: Vector,
+
   // How far the parts reach together in each coordinate.
   widths: Vector,
 
@@ -35,6 +38,9 @@ pub type Plane { pub readonly direction: Vector, pub readonly gap: F64 }
 
 // What a search found: the split that it ended with, and the plane that it led to, if any.
 pub data Probe { split: Split?, plane: Plane? }
+
+// Returns whether another round could gain no more than rounding.
+pub fn Probe.is_last(self) -> Bool { not (@split is some(found) and found.upper() > 1.0) }
 
 pub fn Pair.new(first: Ellipsoid, second: Ellipsoid) -> Pair fails Problem {
   if first.dimension() != second.dimension() { fail :different_dimensions }
@@ -53,11 +59,31 @@ pub fn Pair.new(first: Ellipsoid, second: Ellipsoid) -> Pair fails Problem {
 
   // The leeway is only right to first order, and is rounded itself, so it's doubled.
   leeway = generators(first.leeway(), 2.0) + generators(second.leeway(), 2.0)
-  Pair { parts, offset, widths, leeway }
+  Pair { parts, magnitudes: offset.map(x => x.abs()), offset, widths, leeway }
 }
 
 fn generators(axes: [Axis], factor: F64) -> Part {
   axes.map(each => vector.scaled(each.direction, factor * each.radius))
+}
+
+// Returns the pair after the first shape has made this share of a move.
+pub fn Pair.moved(self, displacement: [F64], share: F64) -> Pair {
+  var moved = copy self
+  for i, x in displacement {
+    moved.offset[i] -= share * x
+    moved.magnitudes[i] += share * x.abs()
+  }
+
+  moved
+}
+
+// Returns a share of a move that the first shape can make without closing the gap. It's infinite if
+// the move leads away from the plane.
+pub fn Plane.safe_share(self, displacement: [F64]) -> F64 {
+  speed = dot(@direction, displacement)
+    + Rounding.new(displacement, 0.0, displacement.size).along(@direction)
+
+  if speed <= 0.0 { F64.infinity() } else { (@gap / speed).nextafter(0.0) }
 }
 
 // Looks for a plane whose gap is more than `distance`. If the split's gauge is at most 1, there's
@@ -88,7 +114,9 @@ fn is_settled(found: Split) -> Bool {
 
 // Returns the half-sides of boxes that hold the rounding in `contains` and in measuring a gap.
 fn Pair.blur(self) -> List<Vector> {
-  @leeway + Rounding.per_coordinate(@offset, @widths, @offset.size).moves()
+  // A long move is as good as a width, or the coordinates' roundings could get too far apart.
+  widths = List.filled_by(@widths.size, i => @widths[i] + F64.epsilon() * @magnitudes[i])
+  @leeway + Rounding.per_coordinate(@magnitudes, widths, widths.size).moves()
 }
 
 fn Pair.plane_along(self, take direction: Vector, blur: [Vector]) -> Plane? {

@@ -9,6 +9,7 @@ pub type Problem =
   | not_perpendicular(Size)
   | overflow
   | different_dimensions
+  | invalid_displacement
 
 pub Problem is Shown {
   fn text(self) -> Text {
@@ -22,6 +23,7 @@ pub Problem is Shown {
       :not_perpendicular(index) => "the direction at index {index} is oblique to an earlier one"
       :overflow => "a distance is too large for an F64"
       :different_dimensions => "the two shapes have different numbers of coordinates"
+      :invalid_displacement => "the displacement needs one finite number for each coordinate"
     }
   }
 }
