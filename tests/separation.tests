@@ -1,0 +1,197 @@
+// Checks each answer against the shapes' own `contains`, with arithmetic that never rounds. The
+// shapes may be thin, flat, distant or padded, in any units, and many all but touch.
+
+import ellipsoid { Axis, Ellipsoid }
+import math
+import random { Rng }
+import ./exact { Exact }
+import ./samples { Points, minus }
+import ./shapes { around }
+
+// Returns a fit, an image or a projection, with this many coordinates and about this size.
+fn any_shape(edit rng: Rng, dimension: Size, size: F64, far: F64) -> Ellipsoid {
+  kind = rng.below(4)
+  spreads = List.filled_by(
+    dimension + Int(kind == 0),
+    _ => size * [1.0, 1.0, (10.0).pow(-17.0 * rng.float()), 0.0][rng.below(4)],
+  )
+
+  shape = around(samples.tilted(edit rng, rng.between(1, 8), spreads, far))
+  turn = samples.rotation(edit rng, spreads.size)
+  match kind {
+    0 => shape.project(turn[..dimension])
+    1 => shape.transform(turn, spreads.map(_ => size * rng.normal()))
+    else => shape
+  }
+}
+
+fn shifted(shape: Ellipsoid, shift: [F64]) -> Ellipsoid {
+  shape.transform(samples.diagonal(shift.map(_ => 1.0)), shift)
+}
+
+data Scene { first: Ellipsoid, second: Ellipsoid, displacement: List<F64> }
+
+fn any_scene(edit rng: Rng) -> Scene {
+  dimension = rng.between(1, 5)
+  size = (10.0).powi(rng.between(-200, 200))
+  far = size * (10.0).powi(rng.below(2) * rng.below(15))
+  other_size = size * (10.0).powi(-rng.below(2) * rng.below(20))
+  var first = any_shape(edit rng, dimension, size, far)
+  var second = any_shape(edit rng, dimension, other_size, other_size)
+  if rng.chance(0.5) { swap(edit first, edit second) }
+
+  // The move aims at some point of the second shape, or just beside it.
+  (start, end) = (any_point(edit rng, first), any_point(edit rng, second))
+  stretch = [1.0, 2.0, 1e9][rng.below(3)]
+  var displacement = minus(end, start).map(x => stretch * x)
+
+  // Going nearly as far as a hit leaves them all but touching.
+  if rng.chance(0.5) and first.sweep(second, displacement) is :hit(hit) {
+    share = hit.share * (1.0 - (10.0).powi(-rng.below(17)))
+    first = shifted(first, displacement.map(x => share * x))
+  }
+
+  if rng.chance(0.5) { return Scene { first, second, displacement } }
+
+  units = samples.any_units(edit rng, dimension, 90.0)
+  (matrix, zeros) = (samples.diagonal(units), units.map(_ => 0.0))
+  Scene {
+    first: first.transform(matrix, zeros),
+    second: second.transform(matrix, zeros),
+    displacement: samples.rescaled([displacement], units)[0],
+  }
+}
+
+fn any_point(edit rng: Rng, shape: Ellipsoid) -> List<F64> {
+  shares = shapes.any_shares(edit rng, shape.axes)
+  shapes.point_at(shape.center, shape.axes, shares, [1.0, 1.2 * rng.float()][rng.below(2)])
+}
+
+// Returns a point that the shape only just contains, as far along the direction as it can find.
+fn outermost(shape: Ellipsoid, direction: [F64]) -> List<F64> {
+  var point = copy shape.center
+  for axes in [shape.axes[..], shape.normals[..]] {
+    reaches = axes.map(axis => axis.radius * math.exact_dot(axis.direction, direction))
+    total = length(reaches)
+    if total == 0.0 { continue }
+
+    shares = reaches.map(x => x / total)
+    var low = 0.0, high = 2.0
+    for _ in 0..56 {
+      middle = (low + high) / 2.0
+      if shape.contains(shapes.point_at(point, axes, shares, middle)) {
+        low = middle
+      } else {
+        high = middle
+      }
+    }
+
+    point = shapes.point_at(point, axes, shares, low)
+  }
+
+  point
+}
+
+fn length(a: [F64]) -> F64 {
+  var total = 0.0
+  for x in a { total = total.hypot(x) }
+  total
+}
+
+// Returns how far the second shape is beyond the first along a direction.
+fn Scene.gap_along(self, direction: [F64]) -> Exact {
+  exact.height(outermost(@second, direction.map(x => -x)), outermost(@first, direction), direction)
+}
+
+// Returns how much of that is closed by a share of the move.
+fn Scene.closed_by(self, share: F64, direction: [F64]) -> Exact {
+  exact.height(@displacement, direction.map(_ => 0.0), direction).times(Exact(share))
+}
+
+// This is how much further apart than the gap README.md lets a shape's nearest point be.
+fn allowance(shape: Ellipsoid) -> F64 {
+  all = shape.axes + shape.normals
+  longest = all.map(axis => axis.radius).max() else 0.0
+  blur = 2e-16 * F64(shape.dimension()) * (length(shape.center) + longest)
+  tip = shape.axes.last().map(shortest => longest * min((blur / shortest.radius).powi(2), 1.0))
+  50.0 * F64(shape.dimension()) * blur + (tip else 0.0)
+}
+
+test "a gap is never overstated, and its points are as near as README.md says" (seed: u32) {
+  var rng = random.new(seed)
+  for _ in 0..5 {
+    scene = any_scene(edit rng)
+    (first, second) = (scene.first, scene.second)
+    match first.contact(second) {
+      :overlapping(point) => {
+        expect first.contains(point) and second.contains(point)
+        expect second.contact(first) is not :apart(_)
+      }
+      :apart(found) => {
+        expect found.gap > 0.0 and length(found.direction).is_near(1.0, 1e-15)
+        expect Exact(found.gap).is_at_most(scene.gap_along(found.direction))
+        expect first.contains(found.on_first) and second.contains(found.on_second)
+        expect length(minus(found.on_second, found.on_first))
+          <= found.gap + allowance(first) + allowance(second)
+      }
+      :touching => {}
+    }
+  }
+}
+
+test "a hit is never late, and is at 0 just when the shapes aren't apart" (seed: u32) {
+  var rng = random.new(seed)
+  for _ in 0..5 {
+    scene = any_scene(edit rng)
+    is_apart = scene.first.contact(scene.second) is :apart(_)
+    :hit(hit) = scene.first.sweep(scene.second, scene.displacement) else {
+      expect is_apart
+      continue
+    }
+
+    expect 0.0 <= hit.share <= 1.0
+    expect is_apart == (hit.share > 0.0) and is_apart == (hit.direction is not none)
+
+    // The plane is still between them, and the first shape has been nearing it all along.
+    direction = hit.direction else continue
+    closed = scene.closed_by(hit.share, direction)
+    expect length(direction).is_near(1.0, 1e-15) and Exact(0.0).is_at_most(closed)
+    expect not scene.gap_along(direction).is_at_most(closed)
+  }
+}
+
+test "a move that takes a point of one shape exactly to a point of the other is a hit" (seed: u32) {
+  var rng = random.new(seed)
+  for _ in 0..5 {
+    Scene { first, second, .. } = any_scene(edit rng)
+
+    // Points at the very edge make it a graze, or a touch at the very end.
+    edge = first.center.map(_ => rng.normal())
+    start = outermost(first, edge)
+    end = outermost(second, edge.map(x => -x))
+
+    // Subtracting may round, but by less than a displacement is allowed for.
+    stretch = [1.0, 2.0, 1024.0][rng.below(3)]
+    sweep = first.sweep(second, minus(end, start).map(x => stretch * x))
+    expect sweep is :hit(hit) and hit.share * stretch <= 1.0
+  }
+}
+
+test "any finite points give an answer, unless they're hugely far apart" (
+  corners: [[F64; 2]; 4],
+  displacement: [F64; 2],
+) {
+  points: Points = corners.map(pair => copy pair[..])
+  numbers = points.flat_map(each => each) + copy displacement[..]
+  {
+    (first, second) = (around(points[..2]), around(points[each(1, 2, 3)..]))
+    if first.contact(second) is :apart(found) {
+      expect Exact(found.gap)
+        .is_at_most(Scene { first, second, displacement: [] }.gap_along(found.direction))
+    }
+
+    _ = first.sweep(second, displacement)
+  } catch problem {
+    expect numbers.any(x => if problem is :overflow { x.abs() > 1e306 } else { not x.is_finite() })
+  }
+}
