@@ -34,6 +34,42 @@ pub fn widths(axes: [Axis], dimension: Size) -> Vector {
   List.filled_by(dimension, i => length(axes.map(each => each.radius * each.direction[i])))
 }
 
+// Takes all of a shape's axes and normals, and turns each until a move along it has no height along
+// the others. Rounding leaves them so nearly perpendicular that this seldom matters, but a slant of
+// 1e-30 can take a point across a flat, if another normal is far thicker.
+pub fn duals(axes: [Axis]) -> List<Axis> {
+  var duals = copy axes
+  for j, edit dual in duals {
+    // The second pass mends what the first one's own turns upset.
+    for _ in 0..2 {
+      for i, other in axes {
+        if i == j { continue }
+
+        slant = dot(dual.direction, other.direction)
+        vector.add_scaled(edit dual.direction, other.direction, -slant)
+      }
+    }
+  }
+
+  duals
+}
+
+// Returns how much further along each of `spans` a point may be than `squared_gauge` finds it to
+// be, given all of a shape's axes and normals. Its sums are rounded, and a move along one of the
+// spans has some height along the other axes. The spans are those axes, or their duals.
+pub fn leeway(axes: [Axis], spans: [Axis]) -> List<Axis> {
+  errors = vector.scaled(widths(axes, axes.size), F64(axes.size + 2) * F64.epsilon())
+  List.filled_by(axes.size, i => {
+    direction = axes[i].direction
+    var radius = dot(direction.map(x => x.abs()), errors)
+    for j, span in spans {
+      radius += (dot(direction, span.direction) - F64(Int(i == j))).abs() * span.radius
+    }
+
+    Axis { direction: spans[i].direction, radius }
+  })
+}
+
 // Returns the axes of the generators' ellipsoid, as projected on the span of an orthonormal basis.
 // There's one for each vector of the basis, in no particular order, and a radius may be 0.
 //

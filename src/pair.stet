@@ -45,21 +45,33 @@ pub fn Probe.is_last(self) -> Bool { not (@split is some(found) and found.upper(
 pub fn Pair.new(first: Ellipsoid, second: Ellipsoid) -> Pair fails Problem {
   if first.dimension() != second.dimension() { fail :different_dimensions }
 
-  var parts = List<Part>(), widths = List.filled(first.dimension(), 0.0)
-  for axes in [first.axes[..], first.normals[..], second.axes[..], second.normals[..]] {
+  var parts = List<Part>(), leeway = List<Vector>(), widths = List.filled(first.dimension(), 0.0)
+  add_parts(first, edit parts, edit leeway, edit widths)
+  add_parts(second, edit parts, edit leeway, edit widths)
+
+  offset = vector.difference(second.center, first.center)
+  span = List.filled_by(offset.size, i => offset[i].abs() + widths[i])
+  if not vector.length(span).is_finite() { fail :overflow }
+  Pair { parts, magnitudes: offset.map(x => x.abs()), offset, widths, leeway }
+}
+
+fn add_parts(
+  solid: Ellipsoid,
+  edit parts: List<Part>,
+  edit leeway: List<Vector>,
+  edit widths: [F64],
+) {
+  all = solid.axes + solid.normals
+  spans = axis.duals(all)
+  for axes in [spans[..solid.rank()], spans[solid.rank()..]] {
     if axes.is_empty() { continue }
 
     parts.push(generators(axes, 1.0))
     vector.add_scaled(edit widths, axis.widths(axes, widths.size), 1.0)
   }
 
-  offset = vector.difference(second.center, first.center)
-  span = List.filled_by(offset.size, i => offset[i].abs() + widths[i])
-  if not vector.length(span).is_finite() { fail :overflow }
-
   // The leeway is only right to first order, and is rounded itself, so it's doubled.
-  leeway = generators(first.leeway(), 2.0) + generators(second.leeway(), 2.0)
-  Pair { parts, magnitudes: offset.map(x => x.abs()), offset, widths, leeway }
+  leeway += generators(axis.leeway(all, spans), 2.0)
 }
 
 fn generators(axes: [Axis], factor: F64) -> Part {

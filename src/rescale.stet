@@ -39,7 +39,8 @@ fn Ellipsoid.rescaled(self, matrix: [Vector]) -> Ellipsoid fails Problem {
 
   // The map can tip the margin into the new flat, and leave a sliver of the body outside it. The
   // sum of three ellipsoids fits in sqrt(3) times the one that all their generators make.
-  rounding = around_box(moves) + around_box(mapped_generators(@leeway(), matrix))
+  all = @axes + @normals
+  rounding = around_box(moves) + around_box(mapped_generators(axis.leeway(all, all), matrix))
   along = all_scaled(rounding + margin, (3.0).sqrt())
   across = all_scaled(rounding + body, (3.0).sqrt())
 
@@ -63,22 +64,6 @@ fn flat_of(body: [Vector], margin: [Vector], error: Rounding) -> Frame {
   // An overflow counts as flat, so that `assemble` gets to refuse it.
   frame.fit(body, each => not reach(body, each) > error.along(each) + reach(slant, each))
   frame
-}
-
-// Returns how much further along each axis and normal a point may be than `contains` finds it to
-// be. Its sums are rounded, and the directions aren't exactly orthonormal.
-internal fn Ellipsoid.leeway(self) -> List<Axis> {
-  all = @axes + @normals
-  errors = vector.scaled(axis.widths(all, @dimension()), F64(@dimension() + 2) * F64.epsilon())
-  List.filled_by(all.size, i => {
-    direction = all[i].direction
-    var radius = vector.dot(direction.map(x => x.abs()), errors)
-    for j, other in all {
-      radius += (vector.dot(direction, other.direction) - F64(Int(i == j))).abs() * other.radius
-    }
-
-    Axis { direction, radius }
-  })
 }
 
 // Returns axes that hold each point of the generators' ellipsoid after it's moved within that of

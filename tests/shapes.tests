@@ -38,13 +38,12 @@ pub fn point_at(center: [F64], axes: [Axis], shares: [F64], scale: F64) -> List<
   List.filled_by(center.size, j => center[j] + scale * offset[j])
 }
 
-// Returns the fit of these points, with an excess of 1e-9.
-pub fn fitted(points: Points) -> Ellipsoid {
-  ellipsoid.enclose(points, 1e-9).best_effort().ellipsoid
+pub fn fitted(points: Points, excess: F64 = 1e-9) -> Ellipsoid {
+  ellipsoid.enclose(points, excess).best_effort().ellipsoid
 }
 
 // Returns the fit of the center plus and minus each half-axis.
-pub fn spanned(center: [F64], half_axes: Points) -> Ellipsoid {
+pub fn spanned(center: [F64], half_axes: Points, excess: F64 = 1e-9) -> Ellipsoid {
   var points = Points()
   for half in half_axes {
     for sign in [1.0, -1.0] {
@@ -52,7 +51,7 @@ pub fn spanned(center: [F64], half_axes: Points) -> Ellipsoid {
     }
   }
 
-  fitted(points)
+  fitted(points, excess)
 }
 
 pub fn circle(x: F64, y: F64, radius: F64 = 1.0) -> Ellipsoid {
