@@ -16,7 +16,10 @@ fn any_shape(edit rng: Rng, dimension: Size, size: F64, far: F64) -> Ellipsoid {
     _ => size * [1.0, 1.0, (10.0).pow(-17.0 * rng.float()), 0.0][rng.below(4)],
   )
 
-  shape = around(samples.tilted(edit rng, rng.between(1, 8), spreads, far))
+  // Some coordinates may have far fewer digits than the others.
+  place = spreads.map(_ => rng.normal() * [far, size][rng.below(2)])
+  cloud = samples.tilted(edit rng, rng.between(1, 8), spreads, 0.0)
+  shape = around(cloud.map(point => minus(place, point)))
   turn = samples.rotation(edit rng, spreads.size)
   match kind {
     0 => shape.project(turn[..dimension])
