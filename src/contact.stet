@@ -21,8 +21,27 @@ pub data Separation {
   on_second: List<F64>,
 }
 
+spec fn Separation.is_finite(self) -> Bool {
+  @gap.is_finite()
+    and vector.is_finite(@direction)
+    and vector.is_finite(@on_first)
+    and vector.is_finite(@on_second)
+}
+
 // Returns whether this solid shape meets another in the same space.
 pub fn Ellipsoid.contact(self, other: Ellipsoid) -> Contact fails Problem {
+  claim (other.center.size == @center.size) == (succeeds or fails :overflow)
+  claim if succeeds and result is :overlapping(point) {
+    @contains(point) and other.contains(point) and vector.is_finite(point)
+  }
+
+  claim if succeeds and result is :apart(found) {
+    found.gap > 0.0 and @contains(found.on_first) and other.contains(found.on_second)
+  }
+
+  claim if succeeds and result is :apart(found) { found.is_finite() }
+  claim terminates
+
   both = Pair(self, other)
   if both.probe(0.0).plane is some(plane) { return :apart(separation(self, other, both, plane)) }
   if shared_point(self, other, both) is some(point) { :overlapping(point) } else { :touching }

@@ -16,8 +16,22 @@ pub data Hit {
   direction: List<F64>?,
 }
 
+spec fn Hit.is_valid(self) -> Bool {
+  match @direction {
+    none => @share == 0.0
+    some(direction) => 0.0 < @share <= 1.0 and vector.is_finite(direction)
+  }
+}
+
 // Returns whether this shape meets another, which stays still, as it's moved by `displacement`.
 pub fn Ellipsoid.sweep(self, other: Ellipsoid, displacement: [F64]) -> Sweep fails Problem {
+  spec is_well_formed =
+    other.center.size == @center.size and problem.are_valid([displacement], @center.size)
+
+  claim is_well_formed == (succeeds or fails :overflow)
+  claim if succeeds and result is :hit(found) { found.is_valid() }
+  claim terminates
+
   if other.dimension() != @dimension() { fail :different_dimensions }
   if displacement.size != @dimension() or not vector.is_finite(displacement) {
     fail :invalid_displacement
@@ -30,6 +44,8 @@ pub fn Ellipsoid.sweep(self, other: Ellipsoid, displacement: [F64]) -> Sweep fai
   start = Pair(self, other)
   var hit = Hit { share: 0.0, direction: none }
   for _ in 0..pair.max_rounds {
+    invariant hit.is_valid()
+
     probe = start.moved(displacement, hit.share).probe(0.0)
     plane = probe.plane else break
     share = (hit.share + plane.safe_share(displacement)).nextafter(0.0)
