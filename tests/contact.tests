@@ -80,6 +80,28 @@ test "shapes with no coordinates share their one point" {
   expect overlap(fitted([[]]), fitted([[]])).is_empty()
 }
 
+test "an image is as thick as its padding, right up to its corners" {
+  far = fitted([[1e12 - 1.0, 1e12], [1e12 + 1.0, 1e12]])
+  rod = far.transform([[1.0, 0.0], [0.0, 1.0]], [-1e12, -1e12])
+  (long, thick) = (rod.axes[0].radius, rod.normals[0].radius)
+  expect thick > 1e-3
+  _ = overlap(rod, circle(long + 0.5, thick + 0.5, 0.7072))
+  found = apart(rod, circle(long + 0.5, thick + 0.5, 0.7), (0.5).sqrt() - 0.7)
+  expect is_near(found.on_first, [long, thick], 1e-9)
+}
+
+test "flat images and shadows overlap within their flat, or are apart" {
+  tilt: List<List<F64>> = [[0.6, 0.0], [0.48, 0.8], [0.64, -0.6]]
+  (first, shift) = (circle(0.0, 0.0), [30.0, -20.0, 10.0])
+  _ = overlap(first.transform(tilt, shift), circle(1.2, 1.59).transform(tilt, shift))
+  _ = apart(first.transform(tilt, shift), circle(1.8, 2.4).transform(tilt, shift), 1.0)
+
+  edge_on: List<List<F64>> = [[0.6, 0.8, 0.0], [0.0, 0.0, 1.0]]
+  beside = spanned([1.9, 1.0, 0.0], [[1.0, 0.0, 0.0], [0.0, 1.0, 0.0]])
+  _ = overlap(disc().project(edge_on), beside.project(edge_on))
+  _ = apart(disc().project(edge_on), disc(0.5).project(edge_on), 0.5)
+}
+
 expect circle(0.0, 0.0).contact(disc()) fails :different_dimensions
 expect fitted([[-1e308]]).contact(fitted([[1e308]])) fails :overflow
 expect "{Problem.different_dimensions}" == "the two shapes have different numbers of coordinates"
