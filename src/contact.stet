@@ -118,10 +118,17 @@ fn Ellipsoid.widths(self) -> Vector { axis.widths(@axes + @normals, @dimension()
 fn Ellipsoid.point_inside(self, shares: [F64]) -> Vector {
   error = Rounding.per_coordinate(@center, @widths(), @dimension())
   spans = @spans()
-  for doublings in -4..64 {
-    point = point_at(@center, inset(spans, error, doublings), shares)
+
+  // The axes and normals move in separately, so that a narrow normal costs a wide axis nothing.
+  var along = -4, across = -4
+  for _ in 0..128 {
+    within = inset(spans[..@rank()], error, along) + inset(spans[@rank()..], error, across)
+    point = point_at(@center, within, shares)
     if @contains(point) and vector.is_finite(point) { return point }
+    if not squared_gauge(@axes, @center, point) <= 1.0 { along += 1 }
+    if not squared_gauge(@normals, @center, point) <= 1.0 { across += 1 }
   }
 
-  panic("an ellipsoid doesn't contain its center")
+  if not @contains(@center) { panic("an ellipsoid doesn't contain its center") }
+  @center
 }

@@ -111,16 +111,32 @@ fn Scene.closed_by(self, share: F64, direction: [F64]) -> Exact {
   exact.height(@displacement, direction.map(_ => 0.0), direction).times(Exact(share))
 }
 
-// This is how much further apart than the gap README.md lets a shape's nearest point be.
-fn allowance(shape: Ellipsoid) -> F64 {
-  all = shape.axes + shape.normals
-  longest = all.map(axis => axis.radius).max() else 0.0
-  blur = 2e-16 * F64(shape.dimension()) * (length(shape.center) + longest)
-  tip = shape.axes.last().map(shortest => longest * min((blur / shortest.radius).powi(2), 1.0))
-  50.0 * F64(shape.dimension()) * blur + (tip else 0.0)
+// This is how much further apart than the gap README.md lets the nearest points be.
+fn Scene.allowance(self) -> F64 {
+  n = @first.dimension()
+  blur = List.filled_by(n, i => 1e-14 * F64(n * n) * (farthest(@first, i) + farthest(@second, i)))
+  length(blur) + needle_allowance(@first) + needle_allowance(@second)
 }
 
-test "a gap is never overstated, and its points are as near as README.md says" (seed: u32) {
+// Returns how far from zero a shape reaches in one coordinate.
+fn farthest(shape: Ellipsoid, i: Size) -> F64 {
+  reaches = (shape.axes + shape.normals).map(axis => axis.radius * axis.direction[i])
+  shape.center[i].abs() + length(reaches)
+}
+
+// The axes make one ellipsoid and the normals another, and either can be a needle.
+fn needle_allowance(shape: Ellipsoid) -> F64 {
+  largest = shape.center.map(x => x.abs()).max() else 0.0
+  size = (shape.axes + shape.normals).map(axis => axis.radius).max() else 0.0
+  blur = 2e-16 * F64(shape.dimension()) * (largest + size)
+  [shape.axes, shape.normals].sum(axes => {
+    radii = axes.map(axis => axis.radius)
+    (some(longest), some(shortest)) = (radii.max(), radii.min()) else return 0.0
+    longest * min((blur / shortest).powi(2), 1.0)
+  })
+}
+
+fn expect_true_contacts(seed: u32) {
   var rng = random.new(seed)
   for _ in 0..5 {
     scene = any_scene(edit rng)
@@ -134,12 +150,21 @@ test "a gap is never overstated, and its points are as near as README.md says" (
         expect found.gap > 0.0 and length(found.direction).is_near(1.0, 1e-15)
         expect Exact(found.gap).is_at_most(scene.gap_along(found.direction))
         expect first.contains(found.on_first) and second.contains(found.on_second)
-        expect length(minus(found.on_second, found.on_first))
-          <= found.gap + allowance(first) + allowance(second)
+        expect length(minus(found.on_second, found.on_first)) <= found.gap + scene.allowance()
       }
       :touching => {}
     }
   }
+}
+
+test "a gap is never overstated, and its points are as near as README.md says" (seed: u32) {
+  expect_true_contacts(seed)
+}
+
+test "a nearest point can be at the tip of a needle of normals" { expect_true_contacts(3562692258) }
+
+test "moving in from a normal's edge doesn't move a point along an axis" {
+  expect_true_contacts(3276805)
 }
 
 test "a hit is never late, and is at 0 just when the shapes aren't apart" (seed: u32) {

@@ -1,4 +1,5 @@
-// Checks that shapes only count as touching within the limits that README.md gives.
+// Checks that shapes only count as touching, and gaps and hits only fall short, within the limits
+// that README.md gives.
 
 import ellipsoid { Ellipsoid }
 import math
@@ -9,7 +10,7 @@ import ./shapes { around, spanned }
 // This is README.md's `b`, for shapes whose coordinates are alike.
 fn blur(dimension: Size, size: F64) -> F64 { 1e-14 * F64(dimension).powi(2) * size }
 
-test "tilted shapes that miss or overlap by their blur are told apart" (seed: u32) {
+test "overlaps, gaps and hits of tilted shapes are as sharp as their blur" (seed: u32) {
   var rng = random.new(seed)
   dimension = [1, 2, 3, 4, 8, 16][rng.below(6)]
   turn = samples.rotation(edit rng, dimension)
@@ -31,6 +32,12 @@ test "tilted shapes that miss or overlap by their blur are told apart" (seed: u3
     contact = first.contact(second)
     expect if sign > 0.0 { contact is :apart(_) } else { contact is :overlapping(_) }
   }
+
+  // With a gap of 0.5, a move of 1 hits halfway.
+  offset = axis.direction.map(x => (2.0 * axis.radius + 0.5) * x)
+  second = spanned(minus(center, offset), half_axes, excess: 0.0)
+  expect second.contact(first) is :apart(found) and found.gap.is_near(0.5, b)
+  expect second.sweep(first, axis.direction) is :hit(hit) and hit.share.is_near(0.5, b)
 }
 
 // Returns a cloud that may be round, thin or flat, and far narrower in some coordinates.
