@@ -38,5 +38,5 @@ None.
   like any other map.
 - Directions count as perpendicular if the cosine between them is within 1e-6 of 0.
 - A volume beyond the range of an F64 is reported as infinity or 0. The bound doesn't depend on it.
-- In a collision, a shape is all that its `contains` accepts, so a flat one is as thick as its normals.
-- Two shapes are too far apart if the distance between their centers overflows, whatever their gap.
+- If one shape contains the other's center, that center is the overlap's point. The first shape's
+  center is tried first.
