@@ -54,6 +54,14 @@ test "a ray is as sharp however long it is" {
   expect fitted([[-3.0, 1.000000001]]).sweep(circle(0.0, 0.0), [length, 0.0]) == :clear
 }
 
+test "a tilted ray is as sharp, and is clear once it has passed" {
+  length = each(10.0, 1e20, 1e150, 1e308)
+  displacement = [0.6 * length, 0.8 * length]
+  ray = fitted([[-2.28, -2.04]]).sweep(circle(0.0, 0.0), displacement)
+  expect ray is :hit(hit) and (hit.share * length).is_near(2.2, 1e-9)
+  expect fitted([[-2.600000001, -1.8]]).sweep(circle(0.0, 0.0), displacement) == :clear
+}
+
 test "a move in farads hits beside coordinates in hertz" {
   _ = hit_at(region(2.4e9, 1e-12).sweep(region(2.412e9, 1.4e-12), [0.0, 4e-13]), 0.6)
 }
