@@ -1,7 +1,10 @@
 # Notes
 
 ## Open questions about the spec
-None.
+- Should a moved shape still hold my points, once each is moved in floating point? The ticket on
+  moves doesn't say. A move is an affine map, so rule 6 is taken to cover it, and a move is padded.
+  Where it leaves a coordinate or a thin axis with few digits, no shape can both hold those points
+  and keep every radius to within its own rounding. Holding them comes first.
 
 ## Rules that must always hold
 1. Every point that I gave passes the result's own containment test, even if the search stopped early.
@@ -10,9 +13,9 @@ None.
    whatever my units.
 4. Flat data gets an ellipsoid of lower dimension, and data that's merely thin doesn't.
 5. The supporting points are distinct indexes into my input.
-6. A projection or an affine image still holds the images of my points, and is padded by no more
-   than README.md says. An extent along a coordinate, a projection onto coordinates and a change of
-   units keep every coordinate on its own scale.
+6. A projection, an affine image or a moved shape still holds the images of my points, and is padded
+   by no more than README.md says. An extent along a coordinate, a projection onto coordinates, a
+   change of units and a move keep every coordinate on its own scale.
 7. Input that has no answer is refused with a reason. I never get a shape, an extent, a contact or a
    hit with a NaN or an infinity, and every call ends.
 8. I'm told that precision ran out only when more steps couldn't improve the weights.
@@ -24,6 +27,8 @@ None.
     never turns overlapping into apart.
 12. I'm told touching only when rounding can't settle it. Units change neither the kind of answer
     nor the share of a move, beyond rounding.
+13. A move never changes a shape's rank, and a displacement of zero gives back exactly my shape.
+14. My choice of units doesn't change what a move does to a shape, beyond rounding.
 
 ## Other rules
 - In d dimensions, a direction is flat if the spread along it is within about 4 d rounding errors of
@@ -32,7 +37,8 @@ None.
 - One distinct point gets rank 0, a bound of 0 and a `volume_in_flat()` of 1, so it's always tight.
 - An infinite excess accepts the first ellipsoid that's found.
 - Each image or projection is padded for rounding, so even the identity map grows a shape,
-  and an axis no longer than that rounding becomes a normal. A fit's bound isn't carried to an image.
+  and an axis no longer than that rounding becomes a normal. A fit's bound isn't carried to an image
+  or a moved shape.
 - A `transform` that only picks coordinates, with factors of 1 or -1 and no shift, counts as a
   projection onto them. One that both scales them and drops or reorders some is padded
   like any other map.
