@@ -12,6 +12,9 @@ pub data Axis { direction: List<F64>, radius: F64 }
 // Jacobi's method needs about ten sweeps. The limit only ends one that's chasing rounding errors.
 const max_sweeps = 60
 
+// Each pass of it gains about 16 digits in a short axis's direction, and it sees at most 140.
+const max_passes = 10
+
 // Returns the square of the factor by which the axes must grow to just reach the point. Any part of
 // its offset that's perpendicular to all of them is ignored.
 pub fn squared_gauge(axes: [Axis], center: [F64], point: [F64]) -> F64 {
@@ -22,6 +25,12 @@ pub fn squared_gauge(axes: [Axis], center: [F64], point: [F64]) -> F64 {
   }
 
   total
+}
+
+pub fn directions(axes: [Axis]) -> List<Vector> { axes.map(each => each.direction) }
+
+pub fn generators(axes: [Axis]) -> List<Vector> {
+  axes.map(each => vector.scaled(each.direction, each.radius))
 }
 
 // Returns how far the generators' ellipsoid reaches from its center along a unit vector.
@@ -92,6 +101,27 @@ pub fn principal_axes(generators: [Vector], take basis: List<Vector>) -> List<Ax
   }
 
   basis.map(direction => Axis { direction, radius: reach(generators, direction) })
+}
+
+// This is `principal_axes` for radii that may be any number of digits apart, in a basis that mixes
+// the long axes with the short ones.
+pub fn graded_axes(generators: [Vector], basis: [Vector]) -> List<Axis> {
+  var axes = basis.map(direction => Axis { direction, radius: 0.0 }), level = F64.infinity()
+  for start in 0..axes.size {
+    // Axes that are far shorter than those before them are found again, on their own scale.
+    if axes[start].radius >= 1e-10 * level { continue }
+
+    // Turning a short axis away from a long one cancels digits, which the next pass restores.
+    for _ in 0..max_passes {
+      found = principal_axes(generators, directions(axes[start..])).sorted_by(each => -each.radius)
+      if found[..] == axes[start..] { break }
+      for i, each in found { axes[start + i] = each }
+    }
+
+    level = axes[start].radius
+  }
+
+  axes
 }
 
 // Makes each pair of rows perpendicular in turn, and turns the basis with them. Returns whether any

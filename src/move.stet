@@ -1,8 +1,19 @@
 // Moves an ellipsoid without turning it.
+//
+// Adding a displacement rounds the center and each point, so a point can slip by an epsilon of each
+// coordinate that changes. The axes and the normals each grow to hold that. How they grow is chosen
+// from shares of a radius or a width, which don't depend on units.
 
 part of shape
 
-// Returns the same shape, with `displacement` added to its center.
+// To hold a slip of the share s of one coordinate, an ellipsoid can grow by s all round. Or its
+// other coordinates can grow by a smaller share g, while that one takes a slip that's magnified by
+// 1 / sqrt(2 g). These are the values of g. Normals are only rounding, so they can spare more.
+const max_axis_growth = 5e-5
+const max_normal_growth = 5e-3
+
+// Returns the same shape, with `displacement` added to its center. It has the same rank, and holds
+// each point of the original once that's been moved in floating point.
 pub fn Ellipsoid.moved(self, displacement: [F64]) -> Ellipsoid fails Problem {
   if displacement.size != @dimension() or not vector.is_finite(displacement) {
     fail :invalid_displacement
@@ -11,5 +22,112 @@ pub fn Ellipsoid.moved(self, displacement: [F64]) -> Ellipsoid fails Problem {
   if displacement.all(x => x == 0.0) { return self }
 
   center = List.filled_by(@center.size, i => @center[i] + displacement[i])
-  assemble(center, @axes, @normals)
+  blur = Blur(self, displacement, center)
+  if not vector.is_finite(blur.slips) { fail :overflow }
+
+  (body, margin) = (blur.spans[..@rank()], blur.spans[@rank()..])
+  axes = blur.scaled(@axes, max_axis_growth)
+    else blur.reshaped(body, margin, axis.directions(@axes), max_axis_growth)
+  normals = blur.scaled(@normals, max_normal_growth)
+    else blur.reshaped(margin, body, axis.directions(@normals), max_normal_growth)
+
+  assemble(center, axes, normals)
+}
+
+// What rounding can do to a shape's points when they're moved.
+type Blur {
+  // The shape's spans, how far `contains` goes beyond them, and their reach in each coordinate.
+  spans: List<Axis>,
+  leeway: List<Axis>,
+  widths: Vector,
+
+  // How far a point can slip in each coordinate, as seen from the center.
+  slips: Vector,
+
+  // The rounding in sums of offsets from the center, and in any point at the new place.
+  sums: Rounding,
+  place: Rounding,
+}
+
+fn Blur.new(shape: Ellipsoid, displacement: [F64], center: [F64]) -> Blur {
+  (spans, dimension) = (shape.spans(), center.size)
+  widths = axis.widths(spans, dimension)
+
+  // A sum rounds the center and a point by half an epsilon each, and adding 0 rounds neither.
+  slips = List.filled_by(dimension, i => {
+    if displacement[i] == 0.0 { 0.0 } else { F64.epsilon() * (center[i].abs() + widths[i]) }
+  })
+
+  Blur {
+    leeway: axis.leeway(shape.axes + shape.normals, spans),
+    sums: Rounding(List.filled_by(dimension, i => widths[i] + slips[i]), 0.0, dimension),
+    place: Rounding.per_coordinate(center, widths, dimension),
+    spans,
+    widths,
+    slips,
+  }
+}
+
+// Returns how far a point can slip along a unit vector.
+fn Blur.slip_along(self, direction: [F64]) -> F64 {
+  vector.dot(direction.map(x => x.abs()), @slips)
+}
+
+// Lengthens all the axes by the same share, unless that's more than `max_growth`.
+fn Blur.scaled(self, axes: [Axis], max_growth: F64) -> List<Axis>? {
+  share = vector.length(axes.map(each => {
+    (@slip_along(each.direction) + @sums.along(each.direction)) / each.radius
+  }))
+
+  if not share <= max_growth { return none }
+
+  // The slack outweighs the rounding in `contains`, and `nextafter` that of a subnormal radius.
+  factor = (1.0 + share) * (1.0 + F64(axes.size + 4) * F64.epsilon())
+  axes.map(each => Axis { ..each, radius: (each.radius * factor).nextafter(F64.infinity()) })
+}
+
+// Returns axes in the span of `flat` that hold the `own` spans, wherever rounding and the `other`
+// spans may take a point. Only the coordinates that are blurred grow by more than `max_growth`.
+fn Blur.reshaped(self, own: [Axis], other: [Axis], flat: [Vector], max_growth: F64) -> List<Axis> {
+  (generators, others) = (axis.generators(own), axis.generators(other))
+  slips = vector.standard_basis(@slips.size)
+    .map(each => vector.scaled(each, @slip_along(each)))
+    .filter(side => side.any(x => x != 0.0))
+
+  // A large turn can tip a direction toward the other spans, so it's made before they're measured.
+  basis = axis.directions(axis.graded_axes(generators + slips, flat))
+  leeway = axis.generators(@leeway)
+  strays = basis.map(each => {
+    vector.scaled(each, reach(others, each) + leeway.sum(side => vector.dot(side, each).abs()))
+  })
+
+  // A sum of ellipsoids fits in the one that their generators make, once each is divided by the
+  // root of its weight. Here the weights are a half, a quarter and a quarter.
+  errors = all_scaled(around_box(slips), (2.0).sqrt())
+    + all_scaled(around_box(@sums.moves()) + around_box(strays), 2.0)
+
+  t = max(2.0 * max_growth, @unavoidable_share(generators, errors, basis))
+  axis.graded_axes(
+    all_scaled(generators, (1.0 + t).sqrt()) + all_scaled(errors, (1.0 + 1.0 / t).sqrt()),
+    basis,
+  )
+}
+
+// Returns a share, of at most 1, by which it's better to grow all round than to magnify the errors.
+// Magnifying spares nothing if every coordinate is blurred by that share. And it does harm if a
+// coordinate is blurred by another's rounding, as when the two slope together in a flat.
+fn Blur.unavoidable_share(self, generators: [Vector], errors: [Vector], basis: [Vector]) -> F64 {
+  var least = 1.0, foreign = 0.0
+  for i, coordinate in vector.standard_basis(@widths.size) {
+    var shadow = List.filled(coordinate.size, 0.0)
+    for each in basis { vector.add_scaled(edit shadow, each, each[i]) }
+
+    (width, error) = (reach(generators, shadow), reach(errors, shadow))
+    if width > 0.0 { least = min(least, error / width) }
+
+    rounding = @place.along(coordinate)
+    foreign = max(foreign, (error - rounding) / (@widths[i] + rounding))
+  }
+
+  min(max(least, foreign), 1.0)
 }

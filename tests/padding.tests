@@ -4,7 +4,7 @@ import ellipsoid { Axis, Ellipsoid }
 import math
 import random { Rng }
 import ./samples { Points }
-import ./shapes { any_cloud, around }
+import ./shapes { any_cloud, around, edge_point, widths }
 
 data AffineMap { matrix: Points, shift: List<F64> }
 
@@ -119,19 +119,6 @@ test "an extent is the true one, to within rounding" (seed: u32) {
   expect middle + reach <= high <= middle + reach + limit
 }
 
-// Returns a point that's as far out as `contains` allows, both along the flat and across it.
-fn edge_point(edit rng: Rng, shape: Ellipsoid) -> List<F64> {
-  along = shapes.any_shares(edit rng, shape.axes)
-  across = shapes.any_shares(edit rng, shape.normals)
-  for exponent in -54..0 {
-    scale = 1.0 - (1.0).ldexp(exponent)
-    point = shapes.point_at(shape.center, shape.axes + shape.normals, along + across, scale)
-    if shape.contains(point) { return point }
-  }
-
-  shape.center
-}
-
 test "an image holds the images of points at the very edge of the original" (seed: u32) {
   var rng = random.new(seed)
   var shape = around(any_cloud(edit rng))
@@ -151,15 +138,6 @@ test "a needle through zero that's seen end on holds its points, though their te
   var rng = random.new(5)
   points = List.filled_by(2000, _ => edge_point(edit rng, needle))
   expect samples.mapped(points, matrix, [0.0]).all(point => image.contains(point))
-}
-
-// Returns how far some axes reach from their center in each coordinate.
-fn widths(axes: [Axis], dimension: Size) -> List<F64> {
-  List.filled_by(dimension, i => {
-    var total = 0.0
-    for axis in axes { total = total.hypot(axis.radius * axis.direction[i]) }
-    total
-  })
 }
 
 // These are README.md's `b` for each coordinate of an image that keeps its scales, and its `s`.

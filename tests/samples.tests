@@ -100,6 +100,7 @@ pub fn any_picks(edit rng: Rng, dimension: Size) -> Points {
   rows
 }
 
+pub fn plus(a: [F64], b: [F64]) -> List<F64> { List.filled_by(a.size, i => a[i] + b[i]) }
 pub fn minus(a: [F64], b: [F64]) -> List<F64> { List.filled_by(a.size, i => a[i] - b[i]) }
 
 pub fn is_near(a: [F64], b: [F64], tolerance: F64) -> Bool {

@@ -38,6 +38,28 @@ pub fn point_at(center: [F64], axes: [Axis], shares: [F64], scale: F64) -> List<
   List.filled_by(center.size, j => center[j] + scale * offset[j])
 }
 
+// Returns a point that's as far out as `contains` allows, both along the flat and across it.
+pub fn edge_point(edit rng: Rng, shape: Ellipsoid) -> List<F64> {
+  along = any_shares(edit rng, shape.axes)
+  across = any_shares(edit rng, shape.normals)
+  for exponent in -54..0 {
+    scale = 1.0 - (1.0).ldexp(exponent)
+    point = point_at(shape.center, shape.axes + shape.normals, along + across, scale)
+    if shape.contains(point) { return point }
+  }
+
+  shape.center
+}
+
+// Returns how far some axes reach from their center in each coordinate.
+pub fn widths(axes: [Axis], dimension: Size) -> List<F64> {
+  List.filled_by(dimension, i => {
+    var total = 0.0
+    for axis in axes { total = total.hypot(axis.radius * axis.direction[i]) }
+    total
+  })
+}
+
 pub fn fitted(points: Points, excess: F64 = 1e-9) -> Ellipsoid {
   ellipsoid.enclose(points, excess).best_effort().ellipsoid
 }
