@@ -104,9 +104,9 @@ pub fn principal_axes(generators: [Vector], take basis: List<Vector>) -> List<Ax
 }
 
 // This is `principal_axes` for radii that may be any number of digits apart, in a basis that mixes
-// the long axes with the short ones.
-pub fn graded_axes(generators: [Vector], basis: [Vector]) -> List<Axis> {
-  var axes = basis.map(direction => Axis { direction, radius: 0.0 }), level = F64.infinity()
+// the long axes with the short ones. The axes stay perpendicular to the directions in `fixed`.
+pub fn graded_axes(generators: [Vector], basis: [Vector], fixed: [Vector]) -> List<Axis> {
+  var axes = untangled(generators, basis), level = F64.infinity()
   for start in 0..axes.size {
     // Axes that are far shorter than those before them are found again, on their own scale.
     if axes[start].radius >= 1e-10 * level { continue }
@@ -114,14 +114,50 @@ pub fn graded_axes(generators: [Vector], basis: [Vector]) -> List<Axis> {
     // Turning a short axis away from a long one cancels digits, which the next pass restores.
     for _ in 0..max_passes {
       found = principal_axes(generators, directions(axes[start..])).sorted_by(each => -each.radius)
-      if found[..] == axes[start..] { break }
+      is_settled = every i in 0..found.size { not found[i].radius < axes[start + i].radius / 2.0 }
       for i, each in found { axes[start + i] = each }
+      if is_settled { break }
     }
 
     level = axes[start].radius
   }
 
+  straightened(directions(axes), fixed)
+    .map(direction => { Axis { direction, radius: reach(generators, direction) } })
+}
+
+// Turns each vector away from the longer ones, from the longest down. What rounding leaves of a
+// long one can outweigh a short one, and two short ones would then be mixed for the sake of noise.
+fn untangled(generators: [Vector], basis: [Vector]) -> List<Axis> {
+  var axes = basis.map(direction => Axis { direction, radius: reach(generators, direction) })
+  for i in 0..axes.size {
+    axes[i..].sort_by(each => -each.radius)
+    for j in i + 1..axes.size {
+      for _ in 0..max_passes {
+        before = axes[j].radius
+        found = principal_axes(generators, directions([axes[i], axes[j]]))
+        (axes[i], axes[j]) = (found[0], found[1])
+        if not axes[j].radius < before / 2.0 { break }
+      }
+    }
+  }
+
   axes
+}
+
+// Makes each direction perpendicular to those after it, and to `fixed`. A turn keeps any error in
+// their angles, and a long axis that leaned by that much would reach far along a short one.
+fn straightened(take basis: List<Vector>, fixed: [Vector]) -> List<Vector> {
+  var done = copy fixed
+  for edit each in reverse basis {
+    for _ in 0..max_passes {
+      for other in done { vector.add_scaled(edit each, other, -dot(each, other)) }
+    }
+
+    done.push(each)
+  }
+
+  basis
 }
 
 // Makes each pair of rows perpendicular in turn, and turns the basis with them. Returns whether any

@@ -26,10 +26,15 @@ pub fn Ellipsoid.moved(self, displacement: [F64]) -> Ellipsoid fails Problem {
   if not vector.is_finite(blur.slips) { fail :overflow }
 
   (body, margin) = (blur.spans[..@rank()], blur.spans[@rank()..])
+  is_swamped = @axes.any(each => blur.swamps(each))
+  basis = if is_swamped { blur.new_basis(body, margin) } else { axis.directions(@axes + @normals) }
   axes = blur.scaled(@axes, max_axis_growth)
-    else blur.reshaped(body, margin, axis.directions(@axes), max_axis_growth)
-  normals = blur.scaled(@normals, max_normal_growth)
-    else blur.reshaped(margin, body, axis.directions(@normals), max_normal_growth)
+    else blur.reshaped(body, margin, basis[..@rank()], [], max_axis_growth)
+
+  // The old normals are no use beside a new flat.
+  scaled = if is_swamped { none } else { blur.scaled(@normals, max_normal_growth) }
+  normals = scaled
+    else blur.reshaped(margin, body, basis[@rank()..], axis.directions(axes), max_normal_growth)
 
   assemble(center, axes, normals)
 }
@@ -73,6 +78,20 @@ fn Blur.slip_along(self, direction: [F64]) -> F64 {
   vector.dot(direction.map(x => x.abs()), @slips)
 }
 
+// Returns whether a move leaves an axis with next to no digits. A flat that still sloped along it
+// would spread its blur to coordinates that have all of theirs.
+fn Blur.swamps(self, each: Axis) -> Bool { 4.0 * @slip_along(each.direction) > each.radius }
+
+// Returns the directions that a fit would find at the new place, and then its normals. The normals
+// in which the body had some width come first, since they have to make up its rank.
+fn Blur.new_basis(self, body: [Axis], margin: [Axis]) -> List<Vector> {
+  (along, across) = (axis.generators(body), axis.generators(margin))
+  (flat, noise) = (flat_of(along, across, @place), Rounding(@widths, 0.0, @widths.size))
+  flat.directions + (flat.undecided + flat.normals).sorted_by(each => {
+    -reach(along, each) / (reach(across, each) + noise.along(each))
+  })
+}
+
 // Lengthens all the axes by the same share, unless that's more than `max_growth`.
 fn Blur.scaled(self, axes: [Axis], max_growth: F64) -> List<Axis>? {
   share = vector.length(axes.map(each => {
@@ -87,30 +106,44 @@ fn Blur.scaled(self, axes: [Axis], max_growth: F64) -> List<Axis>? {
 }
 
 // Returns axes in the span of `flat` that hold the `own` spans, wherever rounding and the `other`
-// spans may take a point. Only the coordinates that are blurred grow by more than `max_growth`.
-fn Blur.reshaped(self, own: [Axis], other: [Axis], flat: [Vector], max_growth: F64) -> List<Axis> {
-  (generators, others) = (axis.generators(own), axis.generators(other))
+// spans may take a point. They're perpendicular to `fixed`. Only the coordinates that are blurred
+// grow by more than `max_growth`.
+fn Blur.reshaped(
+  self,
+  own: [Axis],
+  other: [Axis],
+  flat: [Vector],
+  fixed: [Vector],
+  max_growth: F64,
+) -> List<Axis> {
+  // Straightening can move the basis a little, so the other spans are measured again after it.
+  generators = axis.generators(own)
+  var basis = copy flat, axes = List<Axis>()
+  for _ in 0..2 {
+    errors = @errors(other, basis)
+    t = max(2.0 * max_growth, @unavoidable_share(generators, errors, basis))
+    sum = all_scaled(generators, (1.0 + t).sqrt()) + all_scaled(errors, (1.0 + 1.0 / t).sqrt())
+    axes = axis.graded_axes(sum, basis, fixed)
+    basis = axis.directions(axes)
+  }
+
+  axes
+}
+
+// Returns the generators of an ellipsoid that holds all that rounding and the `other` spans can add
+// to a point, along the directions of `basis`.
+fn Blur.errors(self, other: [Axis], basis: [Vector]) -> List<Vector> {
   slips = vector.standard_basis(@slips.size)
     .map(each => vector.scaled(each, @slip_along(each)))
     .filter(side => side.any(x => x != 0.0))
 
-  // A large turn can tip a direction toward the other spans, so it's made before they're measured.
-  basis = axis.directions(axis.graded_axes(generators + slips, flat))
-  leeway = axis.generators(@leeway)
-  strays = basis.map(each => {
-    vector.scaled(each, reach(others, each) + leeway.sum(side => vector.dot(side, each).abs()))
-  })
+  // A span can be far longer than its projection, and mustn't overflow when it's magnified.
+  others = axis.generators(other).map(each => projected(each, basis))
+  rounding = around_box(@sums.moves()) + around_box(axis.generators(@leeway))
 
   // A sum of ellipsoids fits in the one that their generators make, once each is divided by the
-  // root of its weight. Here the weights are a half, a quarter and a quarter.
-  errors = all_scaled(around_box(slips), (2.0).sqrt())
-    + all_scaled(around_box(@sums.moves()) + around_box(strays), 2.0)
-
-  t = max(2.0 * max_growth, @unavoidable_share(generators, errors, basis))
-  axis.graded_axes(
-    all_scaled(generators, (1.0 + t).sqrt()) + all_scaled(errors, (1.0 + 1.0 / t).sqrt()),
-    basis,
-  )
+  // root of its weight. The slips get a half, and the other three a sixth each.
+  all_scaled(around_box(slips), (2.0).sqrt()) + all_scaled(others + rounding, (6.0).sqrt())
 }
 
 // Returns a share, of at most 1, by which it's better to grow all round than to magnify the errors.
@@ -119,10 +152,8 @@ fn Blur.reshaped(self, own: [Axis], other: [Axis], flat: [Vector], max_growth: F
 fn Blur.unavoidable_share(self, generators: [Vector], errors: [Vector], basis: [Vector]) -> F64 {
   var least = 1.0, foreign = 0.0
   for i, coordinate in vector.standard_basis(@widths.size) {
-    var shadow = List.filled(coordinate.size, 0.0)
-    for each in basis { vector.add_scaled(edit shadow, each, each[i]) }
-
-    (width, error) = (reach(generators, shadow), reach(errors, shadow))
+    within = projected(coordinate, basis)
+    (width, error) = (reach(generators, within), reach(errors, within))
     if width > 0.0 { least = min(least, error / width) }
 
     rounding = @place.along(coordinate)
@@ -130,4 +161,11 @@ fn Blur.unavoidable_share(self, generators: [Vector], errors: [Vector], basis: [
   }
 
   min(max(least, foreign), 1.0)
+}
+
+// Projects a vector on the span of an orthonormal basis.
+fn projected(a: [F64], basis: [Vector]) -> Vector {
+  var total = List.filled(a.size, 0.0)
+  for each in basis { vector.add_scaled(edit total, each, vector.dot(a, each)) }
+  total
 }

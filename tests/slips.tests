@@ -1,6 +1,7 @@
 // Checks that a moved shape is padded enough for rounding, and by no more than README.md says.
 
-import ellipsoid { Ellipsoid }
+import ellipsoid { Axis, Ellipsoid }
+import math
 import random { Rng }
 import ./samples { plus }
 import ./shapes { any_cloud, around, edge_point, fitted, spanned, widths }
@@ -54,6 +55,109 @@ test "a huge slip can turn the normals far, and they still hold the edge" {
   expect_held(each(941, 945, 967))
 }
 
+// Returns README.md's `b` for each coordinate.
+fn blurs(shape: Ellipsoid, moved: Ellipsoid) -> List<F64> {
+  n = shape.dimension()
+  reaches = widths(shape.axes + shape.normals, n)
+  own = List.filled_by(n, i => 1e-14 * F64(n * n) * (moved.center[i].abs() + reaches[i] + 1e-300))
+  floor = 1e-100 * (own.max() else 0.0)
+  own.map(blur => max(blur, floor))
+}
+
+fn worst_share(axes: [Axis], blur: [F64]) -> F64 {
+  axes.map(axis => math.dot(axis.direction.map(x => x.abs()), blur) / axis.radius).max() else 0.0
+}
+
+fn expect_within_limits(shape: Ellipsoid, moved: Ellipsoid) {
+  (n, blur) = (shape.dimension(), blurs(shape, moved))
+  share = worst_share(shape.axes, blur)
+  for k, axis in shape.axes {
+    growth = moved.axes[k].radius / axis.radius - 1.0
+    if share <= 5e-5 {
+      expect moved.axes[k].direction == axis.direction and growth <= share
+    }
+
+    if share <= 1.0 { expect 0.0 <= growth <= 20.0 * share }
+  }
+
+  (before, after) = (widths(shape.axes + shape.normals, n), widths(moved.axes + moved.normals, n))
+  (thickness, thickened) = (widths(shape.normals, n), widths(moved.normals, n))
+  is_plump = shape.rank() == n and worst_share(shape.axes, before) <= 1e8
+  for i, width in before {
+    expect after[i] <= 10.0 * F64(n) * width + 2.0 * blur[i]
+    if is_plump { expect after[i] <= 1.00005 * width + 2.0 * blur[i] }
+    if share <= 1.0 {
+      expect after[i] <= (1.0 + share) * width + thickness[i] + 2.0 * blur[i]
+      expect thickened[i] <= 2.0 * thickness[i] + share * width + blur[i]
+    }
+  }
+
+  all = moved.axes + moved.normals
+  for i, axis in all {
+    for j, other in all {
+      expect math.dot(axis.direction, other.direction).is_near(F64(Int(i == j)), 1e-13)
+    }
+  }
+}
+
+fn expect_little_padding(seed: u32) {
+  var rng = random.new(seed)
+  for _ in 0..5 {
+    var shape = any_shape(edit rng)
+    for _ in 0..3 {
+      moved = shape.moved(any_displacement(edit rng, shape))
+      expect_within_limits(shape, moved)
+      shape = moved
+    }
+  }
+}
+
+test "a move pads each radius and each coordinate by no more than README.md says" (seed: u32) {
+  expect_little_padding(seed)
+}
+
+test "a normal that gets far thicker doesn't lean along the axes or the other normals" {
+  expect_little_padding(each(3, 667, 4931, 8413, 9099, 357883))
+}
+
+test "a flat that's chosen anew holds the edge, and keeps a narrow coordinate's range" {
+  expect_held(146816)
+  expect_little_padding(each(198535, 216887, 258660))
+}
+
+test "a move that takes all of one coordinate's digits leaves the other's range" {
+  half_axes: samples.Points = [[6.0, 8.0], [-4.0, 3.0]]
+  rank = each(1, 2)
+  var shape = spanned([10.0, 20.0], half_axes[..rank])
+  displacement = [each(1.7e18, 1e40, 1e150, -1e300), 0.0]
+  for _ in 0..2 {
+    (_, before) = shape.extent([0.0, 1.0])
+    shape = shape.moved(displacement)
+    (_, after) = shape.extent([0.0, 1.0])
+    expect shape.rank() == rank and (after - 20.0).is_near(before - 20.0, 5e-5 * (before - 20.0))
+  }
+}
+
+test "a disc that's moved beyond its digits is still level" {
+  shape = shapes.disc().moved([1e20, each(0.0, 1e20), 0.0])
+  expect shape.rank() == 2 and shape.normals[0].direction.map(x => x.abs()) == [0.0, 0.0, 1.0]
+}
+
+test "a thousand moves leave a tilted flat thin" {
+  var rng = random.new(each(0..5))
+  var points = samples.tilted(edit rng, 6, [1.0, each(1.0, 1e-13, 0.0), 0.0, 0.0], 1.0)
+  var shape = around(points)
+  rank = shape.rank()
+  for _ in 0..1000 {
+    displacement = shape.center.map(_ => rng.normal())
+    shape = shape.moved(displacement)
+    points = points.map(point => plus(point, displacement))
+  }
+
+  expect shape.rank() == rank and points.all(point => shape.contains(point))
+  expect shape.normals.all(normal => normal.radius < 1e-10)
+}
+
 test "a region in degrees Celsius holds its points in kelvins, even if it's flat" {
   var rng = random.new(each(0..50))
   points = samples.tilted(edit rng, 8, [1.0, each(1.0, 1e-9, 0.0)], 20.0)
@@ -98,3 +202,4 @@ test "any finite points can be moved, unless the numbers are huge" (
 
 expect fitted([[0.0], [1e308]]).moved([1e308]) fails :overflow
 expect fitted([[0.0], [1e308]]).moved([-1e308]).contains([-1e308])
+expect fitted([[-8e307, 0.0], [8e307, 0.0]]).moved([1e307, 1.0]).contains([9e307, 1.0])
