@@ -6,7 +6,14 @@ import random { Rng }
 import ./samples { Points }
 
 // Coordinate i of the ball's point z is rows[i] · z + center[i]. The map is one to one.
-pub data Ball { rank: Size, rows: Points, center: List<F64> }
+pub data Ball {
+  rank: Size,
+  rows: Points,
+  center: List<F64>,
+
+  // The centers that it was moved from, whose rounding a shape still has to allow for.
+  former: Points = [],
+}
 
 // Its coordinates may be independent, all but equal, multiples or sums of others, or constant.
 pub fn any_ball(edit rng: Rng) -> Ball {
@@ -44,7 +51,17 @@ pub fn Ball.in_units(self, factors: [F64]) -> Ball {
     rank: @rank,
     rows: List.filled_by(factors.size, i => @rows[i].map(x => x * factors[i])),
     center: samples.rescaled([copy @center], factors)[0],
+    former: samples.rescaled(@former, factors),
   }
+}
+
+pub fn Ball.moved(self, displacement: [F64]) -> Ball {
+  Ball { ..self, center: samples.plus(@center, displacement), former: @former + [copy @center] }
+}
+
+// Returns the furthest from zero that its center has been in one coordinate.
+fn Ball.place(self, i: Size) -> F64 {
+  max(@center[i].abs(), @former.map(center => center[i].abs()).max() else 0.0)
 }
 
 // Keeps some of the coordinates. The map may no longer be one to one, which `expect_ranges` allows.
@@ -96,7 +113,7 @@ pub fn Ball.expect_matches(self, edit rng: Rng, shape: Ellipsoid) {
     expect shape.contains(inside) and not shape.contains(@any_point(edit rng, 1.01))
     for i in 0..inside.size {
       var stray = copy inside
-      stray[i] += 1e-10 * (@center[i].abs() + @width(i))
+      stray[i] += 1e-10 * (@place(i) + @width(i))
       if @is_tied(i) { expect not shape.contains(stray) }
     }
   }
@@ -108,7 +125,7 @@ pub fn Ball.expect_ranges(self, shape: Ellipsoid) {
   widest = @rows.map(row => length(row)).max() else 0.0
   for i, direction in samples.diagonal(@center.map(_ => 1.0)) {
     (low, high) = shape.extent(direction)
-    rounding = 1e-12 * max(@center[i].abs(), 1e-70 * widest)
+    rounding = 1e-12 * max(@place(i), 1e-70 * widest)
     tolerance = if @width(i) == 0.0 { rounding } else { 0.01 * @width(i) }
     expect low.is_near(@center[i] - @width(i), tolerance)
     expect high.is_near(@center[i] + @width(i), tolerance)

@@ -158,6 +158,25 @@ test "a thousand moves leave a tilted flat thin" {
   expect shape.normals.all(normal => normal.radius < 1e-10)
 }
 
+fn expect_usable(seed: u32) {
+  var rng = random.new(seed)
+  shape = any_shape(edit rng)
+  displacement = any_displacement(edit rng, shape)
+  moved = shape.moved(displacement)
+  point = plus(edge_point(edit rng, shape), displacement)
+  expect moved.contact(fitted([point])) is not :apart(_)
+  expect moved.contains(moved.nearest_point(shape.center))
+  expect shape.sweep(moved, displacement) is :hit(_)
+  for i, direction in samples.diagonal(point.map(_ => 1.0)) {
+    (low, high) = moved.extent(direction)
+    expect low <= point[i] <= high
+  }
+}
+
+test "however far it's moved, a shape has extents, nearest points and collisions" (seed: u32) {
+  expect_usable(seed)
+}
+
 test "a region in degrees Celsius holds its points in kelvins, even if it's flat" {
   var rng = random.new(each(0..50))
   points = samples.tilted(edit rng, 8, [1.0, each(1.0, 1e-9, 0.0)], 20.0)
