@@ -15,6 +15,22 @@ const max_normal_growth = 5e-3
 // Returns the same shape, with `displacement` added to its center. It has the same rank, and holds
 // each point of the original once that's been moved in floating point.
 pub fn Ellipsoid.moved(self, displacement: [F64]) -> Ellipsoid fails Problem {
+  claim problem.are_valid([displacement], @center.size) == (succeeds or fails :overflow)
+  claim succeeds or fails :overflow or fails :invalid_displacement
+  claim if succeeds {
+    result.rank() == @rank() and result.dimension() == @dimension()
+  }
+
+  claim if succeeds {
+    every i in 0..@center.size { result.center[i] == @center[i] + displacement[i] }
+  }
+
+  claim if displacement.size == @center.size and displacement.all(x => x == 0.0) {
+    succeeds and identical(result, self)
+  }
+
+  claim terminates
+
   if displacement.size != @dimension() or not vector.is_finite(displacement) {
     fail :invalid_displacement
   }
