@@ -1,0 +1,69 @@
+# Reviews
+
+## 2027-01-08, at a32405f
+I found one bug, and four gaps for the owner to decide. Below, T is 1.8e18, which is about today in
+nanoseconds. Each fit has an excess of 1e-9, unless it gives another.
+
+### What I tried
+I called the built library from a caller that isn't committed, on about two million random cases.
+- Fits with a known rank, many ties and repeated points, noise at the edge of flatness, 0 to 8
+  coordinates, and scales from 1e-320 to 1e300. I compared loose fits' bounds with tight fits.
+- Chains of moves, changes of unit, projections and images, which had to hold the input and the
+  outermost points that `contains` accepts. I checked moves against README.md's limits.
+- Collisions of needles and unlike sizes against 80-digit arithmetic, and of flat shapes within one
+  tilted flat against the same pair in the plane.
+- The same job in other units, up to 216,000 moves in a row, a million points, and times in up to
+  100 dimensions. README.md's three examples work in a new project.
+
+Nothing panicked, no point was lost, and no valid input was refused. Of 215,000 chains of moves, 9
+went over README.md's `1.00005 w + 2 b` for a shape that's no needle. I didn't follow those up.
+
+### Bug: units decide which points a moved flat shape passes
+**Input.** A ramp goes from 0 to 1 volt in 200 ns. Fit its two ends, and move it by (T, 0), which
+changes only the time. Do that in each of three units.
+
+| Points | `extent([0, 1])` after the move | Contains 1.1 V at T? | 1.2 V at T − 512? |
+|-|-|-|-|
+| (0, 0), (200, 1), in volts | −0.00002 to 1.00002 | no | no |
+| (0, 0), (200, 1000), in millivolts | **−375 to 1375** | **yes** | **yes** |
+| (0, 0), (200, 1e6), in microvolts | −0.4 to 1,000,000.4 | no | no |
+
+**The right answer** is the same in each row: 0 to 1 V, and neither point. Rule 14 of NOTES.md and
+the ticket say that units don't change what a move does, beyond rounding, and rule 6 says that a
+move keeps every coordinate on its own scale. The time loses its digits, but the voltage isn't moved
+and loses none. A new fit of the moved points gets 0 to 1 V in all three units.
+
+**What it did.** In millivolts, the range is 75% too wide, and the region passes parts that are 10%
+and 20% over, with no warning. `contact` with the single point at 1.2 V is `:overlapping` there, and
+`:apart` in the other units. That's within README.md's `10 n w + 2 b`, but README.md also says that
+units don't change a moved shape's points or ranges.
+
+The time's unit matters too. The fit of (0, 20) and (4000, 25), moved by (T, 0), reaches from 17.56
+to 27.44 degrees and contains (T + 4096, 25.5). With the times in seconds, it reaches from 20 to 25,
+and doesn't. A new fit in nanoseconds is blurred there as well, which README.md allows. I saw no
+such difference for a shape of full rank.
+
+### For the owner to decide
+README.md or NOTES.md names each of these, but they could hurt a user. The worst is first.
+
+1. **Many small moves inflate a shape, even in coordinates that never move.** README.md says that
+   padding adds up, and shows 5%. Is this much acceptable, for a part that's moved on every frame?
+   - Fit (T ± 1e6, 22.5) and (T, 22.5 ± 2.5), which is 20 to 25 degrees. Move it by (1e9, 0), one
+     second, 10,000 times. No sum is rounded, yet it reaches from 18.4 to 26.6 degrees and contains
+     26.5. After a day of such moves, it reaches from 2 to 43. One move by the total keeps 20 to 25.
+   - A tilted plate whose corners were F32s has radii of 1.22, 1.22 and 7e-9. Move it by 1,000 in x,
+     and then back and forth by 0.01. Its long radii are 1.48 after 10,000 moves, and 7.2 after an
+     hour at 60 a second.
+2. **A change of units that also drops, reorders or shifts a coordinate can wipe out a narrow one,**
+   with no warning. Fit (2.4e9 ± 1e7, 1e-12) and (2.4e9, 1e-12 ± 1e-13), in hertz and farads, and
+   read it in picofarads with `transform([[0, 1e12]], [0])`. That should be 0.9 to 1.1, as it is if
+   you project and then scale. It has rank 0, and accepts anything within 37,682. An extent along a
+   mix of two narrow coordinates is lost in the same way. Should such maps keep each scale too?
+3. **One move can widen a coordinate by far more than its rounding.** Fit (±1e4, 22.5) and
+   (0, 22.5 ± 2.5), and move it by (T, 0). Times there are 256 apart, but it reaches ±57,404, with
+   5.7 times the area. A new fit of the moved points reaches ±9,984. The ticket asks for the same
+   axes and volume, up to rounding. This is the price of the open question in NOTES.md.
+4. **A request that runs out of steps can take a minute, and gain next to nothing.** Take 200,000
+   unit vectors in 10 dimensions, rounded to six places, and an excess of 1e-6. The default steps
+   take 50 s, for a bound of 1.5e-5, where 10,000 steps take 1.4 s, for 1.7e-5. With 20,000 in 20
+   dimensions, it's 68 s. README.md says that the steps can run out, but not how long that takes.
