@@ -68,3 +68,67 @@ README.md or NOTES.md names each of these, but they could hurt a user. The worst
    unit vectors in 10 dimensions, rounded to six places, and an excess of 1e-6. The default steps
    take 50 s, for a bound of 1.5e-5, where 10,000 steps take 1.4 s, for 1.7e-5. With 20,000 in 20
    dimensions, it's 68 s. README.md says that the steps can run out, but not how long that takes.
+
+## 2027-01-09, at 61a001b
+I found one more bug, and two more gaps for the owner to decide. The code hasn't changed since the
+last review, so its findings still stand. T and the excess are as they are there.
+
+### What I tried
+I called the built library from a caller that isn't committed, on over a million random cases.
+- Nearest points against 100-digit arithmetic, in mixed units, and on images and moved shapes.
+- Collisions and sweeps with many ties, swapped and in other units, in up to 24 dimensions, at
+  scales from 1e-280 to 1e280, and between images and moved shapes that share a known point.
+- Decimal data that's flat on paper, with its points and coordinates shuffled, and its signs flipped.
+- The width of a thin band, as well as each coordinate's range, after projections and changes of unit.
+- 10,000 turns, moves or changes of unit in a row, on a point, a rod, a disc and a solid.
+- A million points on spirals, cylinders, spheres and curves, and in cubes and balls.
+
+Nothing panicked, no point was lost, no valid input was refused, and no hit was late. The only slow
+calls ran out of steps, as in gap 4 above.
+
+### Bug: the time's unit decides which parts pass, even once the time is projected away
+**Input.** A set point ramps from 0 to 100 V in two seconds, and a reading follows it to within 1 mV.
+Fit these as (time, set point, reading), once in nanoseconds and once with the times divided by 1e9:
+
+    (T − 1e9, 0, 0)   (T + 1e9, 100, 100)   (T, 50, 49.999)   (T, 50, 50.001)
+
+Both fits are tight and have rank 2. Then see how far over 50 V a reading may be, at mid-ramp.
+
+| Shape | Nanoseconds | Seconds | A new fit of the mapped points |
+|-|-|-|-|
+| The fit | 1 mV | 1 mV | |
+| Its `project([[0, 1, 0], [0, 0, 1]])` | **9.3 mV** | 1 mV | 1 mV |
+| Its `transform` by the factors (1, 1000, 1), with no shift | **83 mV** | 1 mV | 1 mV |
+
+**The right answer** is about 1 mV throughout. Rule 9 of NOTES.md says that units don't decide which
+parts pass, beyond rounding, and README.md says that you can fit in one set of units and map the
+result to another. The time's rounding doesn't explain it, since 256 ns is 0.013 mV of the ramp, and
+the fit's own normal has a radius of 0.24 mV.
+
+**What it did.** In nanoseconds, the shadow contains (50, 50.005), and its area is 1.457 for a true
+0.157. With the set point in millivolts, the region contains (T, 50000, 50.05), which is 50 times the
+tolerance, and `contact` with that point is `:overlapping`. In seconds, both parts fail, and the
+contact is `:apart`. Nothing gives a warning.
+
+The rank can change too. Give the readings in millivolts, as 0, 100000, 49999.7 and 50000.3. Both
+fits still have rank 2, but the shadow has rank 1 and a `volume()` of 0 in nanoseconds. In seconds it
+has rank 2 and an area of 50.9, for a true 47.1.
+
+Each coordinate's range stays right, and the padding is within README.md's `sqrt(e R)` for a thin
+image, which the owner has accepted. I count it because that padding depends on the time's unit.
+
+### For the owner to decide
+README.md names both of these. The worst is first.
+
+1. **A part that's moved to its hit is usually stuck there.** Sweep the unit circle at (100, 0) by
+   (10, 0) against the one at (105, 1.2), and move it by `hit.share` times that, as README.md says
+   to. They're then `:touching`, so a sweep straight back by (−10, 0) hits at 0, with no direction,
+   as does a move any other way. Of 2,000 such pairs, 5% stuck near (0, 0), 98% near (100, 100) and
+   all near (1000, 1000), so a caller's first trials may well miss it. None stuck if the move was a
+   millionth shorter. Should README.md say to stop short, or should a share leave that room?
+2. **A hit within a tilted plane can point mostly out of that plane.** Take two ellipses with
+   half-axes (2, 3, 0) and (−3, 2, 1), at (0, 0, 0) and (7, 17, 1), and sweep the first by
+   (20, 30, 0). The share is right, but the direction is (0.237, 0.437, 0.868), which is 56 degrees
+   out of their plane. Over 3,000 random tilts of two discs, half leaned by over 7 degrees, a tenth
+   by about 40 or more, and the worst by 86. A part that bounces or slides along that direction
+   leaves its plane. Should the direction stay within a flat that holds both shapes and the move?
