@@ -1,6 +1,11 @@
 // Changes of unit that also drop, reorder or shift a coordinate.
 
-import ./shapes { region }
+import ellipsoid { Ellipsoid }
+import math
+import random { Rng }
+import ./balls { any_ball }
+import ./samples { Points }
+import ./shapes { edge_point, fitted, region, widths }
 
 fn is_about(found: F64, expected: F64) -> Bool { found.is_near(expected, 1e-4 * expected.abs()) }
 
@@ -23,4 +28,55 @@ test "shifting its hertz leaves its farads as they were" {
   image = region(2.4e9, 1e-12).transform([[1.0, 0.0], [0.0, 1.0]], [-2.4e9, 0.0])
   expect image.rank() == 2
   expect image.contains([0.0, 1.09e-12]) and not image.contains([0.0, 1.11e-12])
+}
+
+// Each new coordinate is a different old one, times its factor, plus its shift.
+data Conversion { picks: Points, factors: List<F64>, shift: List<F64> }
+
+// A shift may be nothing, cancel the center, or be up to about 10^digits times the width.
+fn any_conversion(edit rng: Rng, shape: Ellipsoid, digits: F64) -> Conversion {
+  picks = samples.any_picks(edit rng, shape.dimension())
+  factors = samples.any_units(edit rng, picks.size, [0.0, 25.0][rng.below(2)])
+  reaches = widths(shape.axes + shape.normals, shape.dimension())
+  shift = List.filled_by(picks.size, i => {
+    far = rng.normal() * math.dot(picks[i], reaches) * (10.0).pow(digits * rng.float())
+    factors[i] * [0.0, -math.dot(picks[i], shape.center), far][rng.below(3)]
+  })
+
+  Conversion { picks, factors, shift }
+}
+
+fn Conversion.matrix(self) -> Points {
+  List.filled_by(@picks.size, i => @picks[i].map(x => x * @factors[i]))
+}
+
+test "a conversion holds the points and keeps each coordinate's range, in any units" (seed: u32) {
+  var rng = random.new(seed)
+  for _ in 0..10 {
+    plain = any_ball(edit rng)
+    ball = plain.in_units(samples.any_units(edit rng, plain.center.size, 40.0))
+    points = ball.points(edit rng)
+    shape = fitted(points, 1e-6)
+    map = any_conversion(edit rng, shape, 2.0)
+    image = shape.transform(map.matrix(), map.shift)
+    expect samples.mapped(points, map.matrix(), map.shift).all(point => image.contains(point))
+    ball.picked(map.picks).in_units(map.factors).moved(map.shift).expect_ranges(image)
+  }
+}
+
+test "a conversion holds the original's edge, and has the rank of its three steps" (seed: u32) {
+  var rng = random.new(seed)
+  for _ in 0..10 {
+    plain = any_ball(edit rng)
+    ball = plain.in_units(samples.any_units(edit rng, plain.center.size, 40.0))
+    shape = fitted(ball.points(edit rng), 1e-6)
+    map = any_conversion(edit rng, shape, 20.0)
+    image = shape.transform(map.matrix(), map.shift)
+    edge = List.filled_by(10, _ => edge_point(edit rng, shape))
+    expect samples.mapped(edge, map.matrix(), map.shift).all(point => image.contains(point))
+
+    scaled =
+      shape.project(map.picks).transform(samples.diagonal(map.factors), map.shift.map(_ => 0.0))
+    expect image.rank() == scaled.moved(map.shift).rank()
+  }
 }
