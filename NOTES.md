@@ -14,8 +14,8 @@
 4. Flat data gets an ellipsoid of lower dimension, and data that's merely thin doesn't.
 5. The supporting points are distinct indexes into my input.
 6. A projection, an affine image or a moved shape still holds the images of my points, and is padded
-   by no more than README.md says. An extent along a coordinate, a projection onto coordinates, a
-   change of units and a move keep every coordinate on its own scale.
+   by no more than README.md says. Picking, reordering, scaling or shifting coordinates, in any mix,
+   keeps each on its own scale. So does an extent along a coordinate.
 7. Input that has no answer is refused with a reason. I never get a shape, an extent, a contact or a
    hit with a NaN or an infinity, and every call ends.
 8. I'm told that precision ran out only when more steps couldn't improve the weights.
@@ -39,9 +39,8 @@
 - Each image or projection is padded for rounding, so even the identity map grows a shape,
   and an axis no longer than that rounding becomes a normal. A fit's bound isn't carried to an image
   or a moved shape.
-- A `transform` that only picks coordinates, with factors of 1 or -1 and no shift, counts as a
-  projection onto them. One that both scales them and drops or reorders some is padded
-  like any other map.
+- A `transform` that uses an old coordinate twice, or has a row of zeros, is padded like one that
+  mixes coordinates.
 - Directions count as perpendicular if the cosine between them is within 1e-6 of 0.
 - A volume beyond the range of an F64 is reported as infinity or 0. The bound doesn't depend on it.
 - If one shape contains the other's center, that center is the overlap's point. The first shape's

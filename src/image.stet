@@ -22,7 +22,7 @@ pub fn Ellipsoid.transform(self, matrix: [List<F64>], shift: [F64]) -> Ellipsoid
 }
 
 fn Ellipsoid.image(self, matrix: [Vector], shift: [F64]) -> Ellipsoid fails Problem {
-  if only_rescales(matrix, shift) { return @rescaled(matrix) }
+  if only_rescales(matrix) { return @rescaled(matrix).moved(shift) }
 
   center = List.filled_by(matrix.size, i => vector.dot(matrix[i], @center) + shift[i])
   body = mapped_generators(@axes, matrix)

@@ -1,13 +1,11 @@
-// Images that keep each coordinate on its own scale: changes of unit, and projections onto some of
-// the coordinates. These maps add no coordinate to another, so a wide one needn't blur the rest.
+// Images that keep each coordinate on its own scale: changes of unit, which may also drop or
+// reorder coordinates. These maps add no coordinate to another, so a wide one needn't blur the
+// rest.
 
 part of shape
 
-// Returns whether a map only multiplies each coordinate by its own nonzero factor, or only picks
-// some of the coordinates, with either sign.
-fn only_rescales(matrix: [Vector], shift: [F64]) -> Bool {
-  if shift.any(x => x != 0.0) { return false }
-
+// Returns whether each new coordinate is a different old one, times a nonzero factor.
+fn only_rescales(matrix: [Vector]) -> Bool {
   var columns = List<Size>()
   for row in matrix {
     column = row.find_where(x => x != 0.0) else return false
@@ -15,8 +13,7 @@ fn only_rescales(matrix: [Vector], shift: [F64]) -> Bool {
     columns.push(column)
   }
 
-  is_diagonal = columns.is_sorted() and matrix.all(row => row.size == matrix.size)
-  is_diagonal or matrix.all(row => only_picks(row))
+  true
 }
 
 fn only_picks(row: [F64]) -> Bool { row.all(x => x == 0.0 or x.abs() == 1.0) }

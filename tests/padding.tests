@@ -5,6 +5,7 @@ import math
 import random { Rng }
 import ./samples { Points }
 import ./shapes { any_cloud, around, edge_point, widths }
+import ./slips
 
 data AffineMap { matrix: Points, shift: List<F64> }
 
@@ -25,10 +26,10 @@ fn any_map(edit rng: Rng, shape: Ellipsoid) -> AffineMap {
   AffineMap { matrix, shift }
 }
 
-// Of the maps that `any_map` draws, this is true of the changes of unit.
+// Returns whether each new coordinate comes from a different old one.
 fn AffineMap.keeps_scales(self) -> Bool {
-  diagonal = List.filled_by(@matrix.size, i => @matrix[i].get(i) else 0.0)
-  @shift.all(x => x == 0.0) and @matrix == samples.diagonal(diagonal)
+  @matrix.all(row => row.count(x => x != 0.0) == 1)
+    and every j in 0..@matrix[0].size { @matrix.count(row => row[j] != 0.0) <= 1 }
 }
 
 fn longest_radius(shape: Ellipsoid) -> F64 {
@@ -60,11 +61,11 @@ fn AffineMap.allowance(self, shape: Ellipsoid) -> F64 {
   m * (2e-15 * (m + n) * largest + stretch * thickness)
 }
 
-// Returns the factor by which the identity map lengthens each axis of an upright ellipse. With a
-// shift, it's padded as any other map is.
+// Returns the factor by which the identity map lengthens each axis of an upright ellipse. With the
+// slightest shear, it's padded as any map that mixes coordinates is.
 fn growth_in_place(x: F64, y: F64, long: F64, short: F64) -> (F64, F64) {
   shape = around([[x + long, y], [x - long, y], [x, y + short], [x, y - short]])
-  image = shape.transform([[1.0, 0.0], [0.0, 1.0]], [each(0.0, 1.0), 0.0])
+  image = shape.transform([[1.0, each(0.0, 1e-30)], [0.0, 1.0]], [each(0.0, 1.0), 0.0])
   (image.axes[0].radius / shape.axes[0].radius, image.axes[1].radius / shape.axes[1].radius)
 }
 
@@ -82,7 +83,15 @@ test "an image is the true one, with no more padding than README.md allows" (see
   var rng = random.new(seed)
   var shape = around(any_cloud(edit rng))
   for _ in 0..3 {
-    map = any_map(edit rng, shape)
+    whole = any_map(edit rng, shape)
+
+    // A map that keeps scales is judged without its shift, which may pad as much as a move does.
+    map = if whole.keeps_scales() {
+      AffineMap { ..whole, shift: whole.shift.map(_ => 0.0) }
+    } else {
+      copy whole
+    }
+
     image = shape.transform(map.matrix, map.shift)
     allowance = map.allowance(shape)
     center = samples.mapped([copy shape.center], map.matrix, map.shift)[0]
@@ -103,7 +112,8 @@ test "an image is the true one, with no more padding than README.md allows" (see
     }
 
     expect image.normals.all(normal => normal.radius <= 4.0 * allowance)
-    shape = image
+    shape = shape.transform(whole.matrix, whole.shift)
+    if whole.keeps_scales() { slips.expect_within_limits(image, shape) }
   }
 }
 
@@ -157,12 +167,15 @@ fn worst_share(axes: [Axis], blurs: [F64]) -> F64 {
   axes.map(axis => math.dot(axis.direction.map(x => x.abs()), blurs) / axis.radius).max() else 0.0
 }
 
-// Returns a change of units, or a projection onto some coordinates.
+// Returns a change of units, a projection onto some coordinates, or both at once.
 fn any_rescaling(edit rng: Rng, dimension: Size) -> AffineMap {
-  matrix = if rng.chance(0.6) {
-    samples.diagonal(samples.any_units(edit rng, dimension, 25.0))
-  } else {
-    samples.any_picks(edit rng, dimension)
+  matrix = match rng.below(3) {
+    0 => samples.diagonal(samples.any_units(edit rng, dimension, 25.0))
+    1 => samples.any_picks(edit rng, dimension)
+    else => samples.rescaled(
+      samples.any_picks(edit rng, dimension),
+      samples.any_units(edit rng, dimension, 25.0),
+    )
   }
 
   AffineMap { shift: matrix.map(_ => 0.0), matrix }

@@ -68,7 +68,7 @@ fn worst_share(axes: [Axis], blur: [F64]) -> F64 {
   axes.map(axis => math.dot(axis.direction.map(x => x.abs()), blur) / axis.radius).max() else 0.0
 }
 
-fn expect_within_limits(shape: Ellipsoid, moved: Ellipsoid) {
+pub fn expect_within_limits(shape: Ellipsoid, moved: Ellipsoid) {
   (n, blur) = (shape.dimension(), blurs(shape, moved))
   share = worst_share(shape.axes, blur)
   for k, axis in shape.axes {
