@@ -79,7 +79,7 @@ test "a round ellipse with one large coordinate grows only by that coordinate's 
   expect 1.0 <= long <= 1.01 and 1.0 <= short <= 1.01
 }
 
-test "an image is the true one, with no more padding than README.md allows" (seed: u32) {
+fn expect_little_padding(seed: u32) {
   var rng = random.new(seed)
   var shape = around(any_cloud(edit rng))
   for _ in 0..3 {
@@ -115,6 +115,14 @@ test "an image is the true one, with no more padding than README.md allows" (see
     shape = shape.transform(whole.matrix, whole.shift)
     if whole.keeps_scales() { slips.expect_within_limits(image, shape) }
   }
+}
+
+test "an image is the true one, with no more padding than README.md allows" (seed: u32) {
+  expect_little_padding(seed)
+}
+
+test "a rescaled image's long axis doesn't lean along a far shorter one" {
+  expect_little_padding(1749644998)
 }
 
 test "an extent is the true one, to within rounding" (seed: u32) {
