@@ -42,7 +42,8 @@ fn Ellipsoid.rescaled(self, matrix: [Vector]) -> Ellipsoid fails Problem {
   across = all_scaled(rounding + body, (3.0).sqrt())
 
   // A coordinate with few digits grows by only about its blur, if the rest may grow by that share.
-  blurs = axis.widths(principal_axes(along, copy flat.directions), center.size)
+  within = vector.standard_basis(center.size).map(each => projected(each, flat.directions))
+  blurs = within.map(each => reach(along, each))
   blur = List.filled_by(center.size, i => blurs[i] / (widths[i] + moves[i][i])).max() else 0.0
   assemble(
     center,
@@ -75,9 +76,7 @@ fn widened(generators: [Vector], slips: [Vector], basis: [Vector], blur: F64) ->
   sum = all_scaled(generators, scale * (1.0 + t).sqrt())
     + all_scaled(slips, scale * (1.0 + 1.0 / t).sqrt())
 
-  // Turning away from a thin axis of `basis` cancels digits, which a second pass restores.
-  rough = principal_axes(sum, copy basis).map(each => each.direction)
-  principal_axes(sum, rough).map(each => Axis { ..each, radius: each.radius / scale })
+  axis.graded_axes(sum, basis, []).map(each => Axis { ..each, radius: each.radius / scale })
 }
 
 // Returns the generators of the ellipsoid through the corners of a box.
