@@ -1,8 +1,11 @@
 // Checks that a thin band stays thin through a projection or a change of units.
 
 import ellipsoid { Ellipsoid }
+import math
+import random { Rng }
+import ./padding
 import ./samples { Points }
-import ./shapes { fitted }
+import ./shapes { around, fitted }
 
 // This is about today, in nanoseconds.
 const now = 1.8e18
@@ -39,4 +42,49 @@ test "and once the set point is put in millivolts" {
   expect image.rank() == 2 and samples.rescaled(points, factors).all(point => image.contains(point))
   expect not image.contains([now / nanoseconds, 50_000.0, 50.003])
   expect stays_near_ramp(image, [0.0, 0.0, 1.0])
+}
+
+// Returns points that may be thin in several ways. Some coordinates follow from the others, and
+// have few digits, as a time does.
+fn any_band(edit rng: Rng) -> Points {
+  spreads = List.filled_by(
+    rng.between(1, 4),
+    _ => (10.0).pow(-[0.0, 7.0, 15.0][rng.below(3)] * rng.float()),
+  )
+  var points =
+    samples.tilted(edit rng, 12, spreads, F64(rng.below(2)) * (10.0).pow(8.0 * rng.float()))
+  for _ in 0..rng.below(3) {
+    slopes = spreads.map(_ => rng.normal() * F64(rng.below(2)))
+    start = (10.0).pow(15.0 * rng.float())
+    for edit point in points { point.push(start + math.dot(slopes, point[..slopes.size])) }
+  }
+
+  points
+}
+
+test "no band widens by more than README.md says, in any units" (seed: u32) {
+  var rng = random.new(seed)
+  for _ in 0..5 {
+    points = any_band(edit rng)
+    units = samples.any_units(edit rng, points[0].size, [0.0, 8.0, 25.0][rng.below(3)])
+    var shape = around(samples.rescaled(points, units))
+    for _ in 0..2 {
+      map = padding.any_rescaling(edit rng, shape.dimension())
+      image = shape.transform(map.matrix, map.shift)
+      (blurs, share) = map.own_allowance(shape, image)
+      for normal in image.normals {
+        expect normal.radius <= math.dot(normal.direction.map(x => x.abs()), blurs)
+      }
+
+      same = padding.AffineMap { matrix: samples.diagonal(blurs.map(_ => 1.0)), shift: map.shift }
+      for direction in (image.axes + image.normals).map(axis => axis.direction) + same.matrix {
+        rounding =
+          math.dot(direction.map(x => x.abs()), blurs) + 8.0 * same.reach(image.normals, direction)
+        expect same.reach(image.axes, direction)
+          <= (1.0 + min(share, 0.42)) * map.reach(shape.axes, direction) + rounding
+      }
+
+      shape = image
+    }
+  }
 }

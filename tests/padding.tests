@@ -7,7 +7,7 @@ import ./samples { Points }
 import ./shapes { any_cloud, around, edge_point, widths }
 import ./slips
 
-data AffineMap { matrix: Points, shift: List<F64> }
+pub data AffineMap { matrix: Points, shift: List<F64> }
 
 // Returns a map that may leave coordinates apart, stretch them unevenly, or cancel the center.
 fn any_map(edit rng: Rng, shape: Ellipsoid) -> AffineMap {
@@ -37,7 +37,7 @@ fn longest_radius(shape: Ellipsoid) -> F64 {
 }
 
 // Returns how far the unpadded image of some axes reaches from its center along a unit vector.
-fn AffineMap.reach(self, axes: [Axis], direction: [F64]) -> F64 {
+pub fn AffineMap.reach(self, axes: [Axis], direction: [F64]) -> F64 {
   var total = 0.0
   for axis in axes {
     mapped = @matrix.map(row => math.exact_dot(row, axis.direction))
@@ -159,7 +159,7 @@ test "a needle through zero that's seen end on holds its points, though their te
 }
 
 // These are README.md's `b` for each coordinate of an image that keeps its scales, and its `s`.
-fn AffineMap.own_allowance(self, shape: Ellipsoid, image: Ellipsoid) -> (List<F64>, F64) {
+pub fn AffineMap.own_allowance(self, shape: Ellipsoid, image: Ellipsoid) -> (List<F64>, F64) {
   n = shape.dimension()
   (along, across) = (widths(shape.axes, n), widths(shape.normals, n))
   before = List.filled_by(n, i => {
@@ -176,7 +176,7 @@ fn worst_share(axes: [Axis], blurs: [F64]) -> F64 {
 }
 
 // Returns a change of units, a projection onto some coordinates, or both at once.
-fn any_rescaling(edit rng: Rng, dimension: Size) -> AffineMap {
+pub fn any_rescaling(edit rng: Rng, dimension: Size) -> AffineMap {
   matrix = match rng.below(3) {
     0 => samples.diagonal(samples.any_units(edit rng, dimension, 25.0))
     1 => samples.any_picks(edit rng, dimension)
