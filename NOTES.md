@@ -15,7 +15,9 @@
 5. The supporting points are distinct indexes into my input.
 6. A projection, an affine image or a moved shape still holds the images of my points, and is padded
    by no more than README.md says. Picking, reordering, scaling or shifting coordinates, in any mix,
-   keeps each on its own scale. So does an extent along a coordinate.
+   keeps each on its own scale. So does an extent along a coordinate. A projection onto coordinates
+   or a change of units widens a band by only a few times the rounding that's in it, and by the
+   share that the ranges give for that.
 7. Input that has no answer is refused with a reason. I never get a shape, an extent, a contact or a
    hit with a NaN or an infinity, and every call ends.
 8. I'm told that precision ran out only when more steps couldn't improve the weights.

@@ -4,6 +4,10 @@
 
 part of shape
 
+// A thin band may widen by this many times the slip across it. Keeping to that costs the ranges at
+// most 3%, and a lower number would cost them more.
+const max_band_slips = 4.0
+
 // Returns whether each new coordinate is a different old one, times a nonzero factor.
 fn only_rescales(matrix: [Vector]) -> Bool {
   var columns = List<Size>()
@@ -69,7 +73,9 @@ fn flat_of(body: [Vector], margin: [Vector], error: Rounding) -> Frame {
 // chooses the axes, so widening a thin axis doesn't widen a narrow coordinate that slopes with it.
 fn widened(generators: [Vector], slips: [Vector], basis: [Vector], blur: F64) -> List<Axis> {
   axes = principal_axes(generators, copy basis)
-  t = growth(axes, axes.map(each => reach(slips, each.direction)), blur) else return []
+  pads = axes.map(each => reach(slips, each.direction))
+  for_ranges = growth(axes, pads, blur) else return []
+  t = max(for_ranges, growth_for_bands(axes, pads))
 
   // A slip can be far longer than its projection, and mustn't overflow when it's magnified.
   scale = if vector.longest(slips) > 1e290 { (1.0).ldexp(-64) } else { 1.0 }
@@ -77,6 +83,14 @@ fn widened(generators: [Vector], slips: [Vector], basis: [Vector], blur: F64) ->
     + all_scaled(slips, scale * (1.0 + 1.0 / t).sqrt())
 
   axis.graded_axes(sum, basis, []).map(each => Axis { ..each, radius: each.radius / scale })
+}
+
+// Returns the least t, as in `growth`, that keeps every band within `max_band_slips` of its width.
+// A smaller one would spare the long axes, but magnify the slips.
+fn growth_for_bands(axes: [Axis], pads: [F64]) -> F64 {
+  // No band's slip is more than this share of its width, and units don't change the share.
+  share = vector.length(List.filled_by(axes.size, i => pads[i] / axes[i].radius))
+  1.0 / (max_band_slips * (max_band_slips + 2.0 / share))
 }
 
 // Returns the generators of the ellipsoid through the corners of a box.

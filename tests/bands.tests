@@ -1,11 +1,11 @@
 // Checks that a thin band stays thin through a projection or a change of units.
 
-import ellipsoid { Ellipsoid }
+import ellipsoid { Axis, Ellipsoid }
 import math
 import random { Rng }
 import ./padding
 import ./samples { Points }
-import ./shapes { around, fitted }
+import ./shapes { around, fitted, widths }
 
 // This is about today, in nanoseconds.
 const now = 1.8e18
@@ -62,7 +62,18 @@ fn any_band(edit rng: Rng) -> Points {
   points
 }
 
-test "no band widens by more than README.md says, in any units" (seed: u32) {
+// Lengthens each axis by the rounding in `contains`, which may come from a coordinate that's
+// dropped.
+fn blurred(shape: Ellipsoid) -> List<Axis> {
+  n = shape.dimension()
+  blurs = widths(shape.axes, n).map(width => 1e-14 * F64(n * n) * width)
+  shape.axes.map(axis => Axis {
+    ..axis,
+    radius: axis.radius + math.dot(axis.direction.map(x => x.abs()), blurs),
+  })
+}
+
+fn expect_thin_bands(seed: u32) {
   var rng = random.new(seed)
   for _ in 0..5 {
     points = any_band(edit rng)
@@ -81,10 +92,18 @@ test "no band widens by more than README.md says, in any units" (seed: u32) {
         rounding =
           math.dot(direction.map(x => x.abs()), blurs) + 8.0 * same.reach(image.normals, direction)
         expect same.reach(image.axes, direction)
-          <= (1.0 + min(share, 0.42)) * map.reach(shape.axes, direction) + rounding
+          <= (1.0 + min(share, 0.42)) * map.reach(blurred(shape), direction) + rounding
       }
 
       shape = image
     }
   }
+}
+
+test "no band widens by more than README.md says, in any units" (seed: u32) {
+  expect_thin_bands(seed)
+}
+
+test "a needle's band keeps the rounding of a coordinate that's dropped" {
+  expect_thin_bands(1446245393)
 }

@@ -221,13 +221,13 @@ test "a coordinate with few digits stays sharp beside a wide one, at a small cos
   for i, axis in image.axes { expect 3.0 <= axis.radius / shape.axes[i].radius <= 3.003 }
 }
 
-test "a tilted needle keeps its length and its ranges through a change of units" {
+test "a tilted needle keeps its width through a change of units, and its ranges give a little" {
   needle = around([[0.6, 0.8], [-0.6, -0.8], [-0.8e-13, 0.6e-13], [0.8e-13, -0.6e-13]])
   factor = each(1.0, 1e-30)
   image = needle.transform([[1.0, 0.0], [0.0, factor]], [0.0, 0.0])
-  expect image.rank() == 2
+  expect image.rank() == 2 and 1.0 <= image.volume() / needle.volume() / factor <= 1.15
   for i, width in widths(image.axes, 2) {
-    expect (width / widths(needle.axes, 2)[i] / [1.0, factor][i]).is_near(1.0, 1e-6)
+    expect 1.0 <= width / widths(needle.axes, 2)[i] / [1.0, factor][i] <= 1.0025
   }
 }
 
