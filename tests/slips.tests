@@ -56,7 +56,7 @@ test "a huge slip can turn the normals far, and they still hold the edge" {
 }
 
 // Returns README.md's `b` for each coordinate.
-fn blurs(shape: Ellipsoid, moved: Ellipsoid) -> List<F64> {
+pub fn blurs(shape: Ellipsoid, moved: Ellipsoid) -> List<F64> {
   n = shape.dimension()
   reaches = widths(shape.axes + shape.normals, n)
   own = List.filled_by(n, i => 1e-14 * F64(n * n) * (moved.center[i].abs() + reaches[i] + 1e-300))
@@ -64,7 +64,7 @@ fn blurs(shape: Ellipsoid, moved: Ellipsoid) -> List<F64> {
   own.map(blur => max(blur, floor))
 }
 
-fn worst_share(axes: [Axis], blur: [F64]) -> F64 {
+pub fn worst_share(axes: [Axis], blur: [F64]) -> F64 {
   axes.map(axis => math.dot(axis.direction.map(x => x.abs()), blur) / axis.radius).max() else 0.0
 }
 
