@@ -1,10 +1,9 @@
 # Notes
 
 ## Open questions about the spec
-- Should a moved shape still hold my points, once each is moved in floating point? The ticket on
-  moves doesn't say. A move is an affine map, so rule 6 is taken to cover it, and a move is padded.
-  Where it leaves a coordinate or a thin axis with few digits, no shape can both hold those points
-  and keep every radius to within its own rounding. Holding them comes first.
+- How much may one band widen for the sake of another? An ellipsoid can't hold one band's rounding
+  without growing in every direction. So a change of units lets the other bands give by the same
+  share as the ranges: up to 3%, or up to 41% beside a coordinate that has hardly any digits.
 
 ## Rules that must always hold
 1. Every point that I gave passes the result's own containment test, even if the search stopped early.
@@ -30,7 +29,9 @@
 12. I'm told touching only when rounding can't settle it. Units change neither the kind of answer
     nor the share of a move, beyond rounding.
 13. A move never changes a shape's rank, and a displacement of zero gives back exactly my shape.
-14. My choice of units doesn't change what a move does to a shape, beyond rounding.
+14. My choice of units doesn't change what a move does to a shape, beyond rounding. If that's as
+    wide as the shape in one coordinate, those that aren't moved keep their ranges. Short of that, a
+    sloping flat thickens by only a few times the rounding times its slope.
 
 ## Other rules
 - In d dimensions, a direction is flat if the spread along it is within about 4 d rounding errors of

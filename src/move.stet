@@ -12,6 +12,12 @@ part of shape
 const max_axis_growth = 5e-5
 const max_normal_growth = 5e-3
 
+// A coordinate or an axis has next to no digits left if it reaches less far than this many slips.
+const min_slips = 4.0
+
+// A flat may go on sloping along such a coordinate, if that blurs no other by more than this share.
+const max_leak = 1e-6
+
 // Returns the same shape, with `displacement` added to its center. It has the same rank, and holds
 // each point of the original once that's been moved in floating point.
 pub fn Ellipsoid.moved(self, displacement: [F64]) -> Ellipsoid fails Problem {
@@ -42,14 +48,13 @@ pub fn Ellipsoid.moved(self, displacement: [F64]) -> Ellipsoid fails Problem {
   if not vector.is_finite(blur.slips) { fail :overflow }
 
   (body, margin) = (blur.spans[..@rank()], blur.spans[@rank()..])
-  is_swamped = @axes.any(each => blur.swamps(each))
+  is_swamped = @axes.any(each => blur.swamps(each)) or blur.leaks(@axes, @normals)
   basis = if is_swamped { blur.new_basis(body, margin) } else { axis.directions(@axes + @normals) }
-  axes = blur.scaled(@axes, max_axis_growth)
-    else blur.reshaped(body, margin, basis[..@rank()], [], max_axis_growth)
 
-  // The old normals are no use beside a new flat.
-  scaled = if is_swamped { none } else { blur.scaled(@normals, max_normal_growth) }
-  normals = scaled
+  // The old axes and normals are no use for a new flat.
+  axes = (if is_swamped { none } else { blur.scaled(@axes, max_axis_growth) })
+    else blur.reshaped(body, margin, basis[..@rank()], [], max_axis_growth)
+  normals = (if is_swamped { none } else { blur.scaled(@normals, max_normal_growth) })
     else blur.reshaped(margin, body, basis[@rank()..], axis.directions(axes), max_normal_growth)
 
   assemble(center, axes, normals)
@@ -65,9 +70,10 @@ type Blur {
   // How far a point can slip in each coordinate, as seen from the center.
   slips: Vector,
 
-  // The rounding in sums of offsets from the center, and in any point at the new place.
+  // The rounding in sums of offsets from the center, and all that each coordinate gets from its own
+  // move.
   sums: Rounding,
-  place: Rounding,
+  own: Rounding,
 }
 
 fn Blur.new(shape: Ellipsoid, displacement: [F64], center: [F64]) -> Blur {
@@ -79,10 +85,11 @@ fn Blur.new(shape: Ellipsoid, displacement: [F64], center: [F64]) -> Blur {
     if displacement[i] == 0.0 { 0.0 } else { F64.epsilon() * (center[i].abs() + widths[i]) }
   })
 
+  places = List.filled_by(dimension, i => if displacement[i] == 0.0 { 0.0 } else { center[i] })
   Blur {
     leeway: axis.leeway(shape.axes + shape.normals, spans),
     sums: Rounding(List.filled_by(dimension, i => widths[i] + slips[i]), 0.0, dimension),
-    place: Rounding.per_coordinate(center, widths, dimension),
+    own: Rounding.per_coordinate(places, widths, dimension),
     spans,
     widths,
     slips,
@@ -94,15 +101,51 @@ fn Blur.slip_along(self, direction: [F64]) -> F64 {
   vector.dot(direction.map(x => x.abs()), @slips)
 }
 
+// Returns whether a move leaves a coordinate with next to no digits. Units don't change that.
+fn Blur.has_lost(self, i: Size) -> Bool { min_slips * @slips[i] > @widths[i] }
+
 // Returns whether a move leaves an axis with next to no digits. A flat that still sloped along it
 // would spread its blur to coordinates that have all of theirs.
-fn Blur.swamps(self, each: Axis) -> Bool { 4.0 * @slip_along(each.direction) > each.radius }
+fn Blur.swamps(self, each: Axis) -> Bool { min_slips * @slip_along(each.direction) > each.radius }
 
-// Returns the directions that a fit would find at the new place, and then its normals. The normals
-// in which the body had some width come first, since they have to make up its rank.
+// Returns whether a lost coordinate's slip would run along the flat's slope into one that isn't
+// lost, by more than the flat's thickness there already.
+fn Blur.leaks(self, axes: [Axis], normals: [Axis]) -> Bool {
+  dimension = @slips.size
+  for i in 0..dimension {
+    if not @has_lost(i) { continue }
+
+    var leak = List.filled(dimension, 0.0)
+    for each in axes {
+      vector.add_scaled(edit leak, each.direction, each.direction[i] * @slips[i])
+    }
+
+    for j, thickness in axis.widths(normals, dimension) {
+      if not @has_lost(j) and leak[j].abs() > max_leak * @widths[j] + thickness { return true }
+    }
+  }
+
+  false
+}
+
+// Returns the generators of the axes' shadow on the coordinates that aren't lost.
+fn Blur.shadow(self, axes: [Axis]) -> List<Vector> {
+  axis.generators(axes).map(each => {
+    List.filled_by(each.size, i => if @has_lost(i) { 0.0 } else { each[i] })
+  })
+}
+
+// Returns the directions of the flat that the body's shadow spans, and then its normals, of which
+// each lost coordinate is one. The normals in which the body had some width come first, since they
+// have to make up its rank.
 fn Blur.new_basis(self, body: [Axis], margin: [Axis]) -> List<Vector> {
+  // The flat may slant by this error, and is thickened to make up for that. So it's just the slips,
+  // where a fit would allow several times as much.
+  error = Rounding.per_coordinate(@widths.map(_ => 0.0), @widths, @widths.size).plus(@slips)
+  flat = flat_of(@shadow(body), @shadow(margin), error)
+
   (along, across) = (axis.generators(body), axis.generators(margin))
-  (flat, noise) = (flat_of(along, across, @place), Rounding(@widths, 0.0, @widths.size))
+  noise = Rounding(@widths, 0.0, @widths.size)
   flat.directions + (flat.undecided + flat.normals).sorted_by(each => {
     -reach(along, each) / (reach(across, each) + noise.along(each))
   })
@@ -167,13 +210,13 @@ fn Blur.errors(self, other: [Axis], basis: [Vector]) -> List<Vector> {
 // coordinate is blurred by another's rounding, as when the two slope together in a flat.
 fn Blur.unavoidable_share(self, generators: [Vector], errors: [Vector], basis: [Vector]) -> F64 {
   var least = 1.0, foreign = 0.0
-  for i, coordinate in vector.standard_basis(@widths.size) {
+  for coordinate in vector.standard_basis(@widths.size) {
     within = projected(coordinate, basis)
     (width, error) = (reach(generators, within), reach(errors, within))
     if width > 0.0 { least = min(least, error / width) }
 
-    rounding = @place.along(coordinate)
-    foreign = max(foreign, (error - rounding) / (@widths[i] + rounding))
+    rounding = @own.along(coordinate)
+    foreign = max(foreign, (error - rounding) / (width + rounding))
   }
 
   min(max(least, foreign), 1.0)

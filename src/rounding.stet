@@ -31,6 +31,11 @@ pub fn Rounding.new(magnitudes: [F64], size: F64, terms: Size) -> Rounding {
   }
 }
 
+// Adds a distance to each coordinate's error.
+pub fn Rounding.plus(self, distances: [F64]) -> Rounding {
+  Rounding { errors: List.filled_by(@errors.size, i => @errors[i] + distances[i]), floor: @floor }
+}
+
 pub fn Rounding.dimension(self) -> Size { @errors.size }
 
 // Returns how far rounding may have moved a point along a unit vector.

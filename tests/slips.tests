@@ -70,18 +70,25 @@ pub fn worst_share(axes: [Axis], blur: [F64]) -> F64 {
 
 pub fn expect_within_limits(shape: Ellipsoid, moved: Ellipsoid) {
   (n, blur) = (shape.dimension(), blurs(shape, moved))
+  (before, after) = (widths(shape.axes + shape.normals, n), widths(moved.axes + moved.normals, n))
   share = worst_share(shape.axes, blur)
+
+  // A flat that loses a coordinate may be turned. That shortens an axis, and costs some thickness.
+  has_lost = any i in 0..n {
+    4.0 * F64.epsilon() * (moved.center[i].abs() + before[i]) > before[i]
+  }
+
+  (least, times) = if has_lost and shape.rank() < n { (-share, 4.0) } else { (0.0, 1.0) }
   for k, axis in shape.axes {
     growth = moved.axes[k].radius / axis.radius - 1.0
     if share <= 5e-5 {
       expect moved.axes[k].direction == axis.direction and growth <= share
     }
 
-    if share <= 1.0 { expect 0.0 <= growth <= 20.0 * share }
+    if share <= 1.0 { expect least <= growth <= 20.0 * share }
   }
 
-  (before, after) = (widths(shape.axes + shape.normals, n), widths(moved.axes + moved.normals, n))
-  (thickness, thickened) = (widths(shape.normals, n), widths(moved.normals, n))
+  (thickness, thickened) = (widths(shape.normals, n).map(x => times * x), widths(moved.normals, n))
   is_plump = shape.rank() == n and worst_share(shape.axes, before) <= 1e8
   for i, width in before {
     expect after[i] <= 10.0 * F64(n) * width + 2.0 * blur[i]
@@ -123,6 +130,10 @@ test "a normal that gets far thicker doesn't lean along the axes or the other no
 test "a flat that's chosen anew holds the edge, and keeps a narrow coordinate's range" {
   expect_held(146816)
   expect_little_padding(each(198535, 216887, 258660))
+}
+
+test "a flat that's turned from a lost coordinate gets only a little shorter or thicker" {
+  expect_little_padding(each(1287691839, 317961735, 1201145, 6734254))
 }
 
 test "a move that takes all of one coordinate's digits leaves the other's range" {
