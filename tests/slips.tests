@@ -51,6 +51,10 @@ test "a moved shape keeps its rank, and holds the very edge of the original" (se
   expect_held(seed)
 }
 
+test "normals that are over 1e140 times as thick as each other still hold the edge" {
+  expect_held(each(1195553, 3507022, 5198641))
+}
+
 test "a huge slip can turn the normals far, and they still hold the edge" {
   expect_held(each(941, 945, 967))
 }
