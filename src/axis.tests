@@ -47,3 +47,18 @@ test "the axes are orthonormal, and reach as far as the generators" (seed: u32) 
   rebuilt = axes.map(axis => vector.scaled(axis.direction, axis.radius))
   expect reach(rebuilt, probe).is_near(reach(generators, probe), 1e-12)
 }
+
+test "graded axes hold all of the generators' ellipsoid, however far apart their radii are" (
+  seed: u32,
+) {
+  var rng = random.new(seed)
+  dimension = rng.between(2, 5)
+  sizes = List.filled_by(dimension, _ => (10.0).pow(280.0 * rng.float() - 140.0))
+  generators = List.filled_by(dimension + 2, _ => sizes.map(size => size * rng.normal()))
+  axes = graded_axes(generators, vector.standard_basis(dimension), [])
+  shares = vector.unit(generators.map(_ => rng.normal())) else return
+  zero = sizes.map(_ => 0.0)
+  var point = copy zero
+  for i, generator in generators { vector.add_scaled(edit point, generator, shares[i]) }
+  expect squared_gauge(axes, zero, point) <= 1.0 + 1e-9
+}
