@@ -135,14 +135,29 @@ fn untangled(generators: [Vector], basis: [Vector]) -> List<Axis> {
     for j in i + 1..axes.size {
       for _ in 0..max_passes {
         before = axes[j].radius
-        found = principal_axes(generators, directions([axes[i], axes[j]]))
-        (axes[i], axes[j]) = (found[0], found[1])
+        (axes[i], axes[j]) = separated(generators, axes[i], axes[j])
         if not axes[j].radius < before / 2.0 { break }
       }
     }
   }
 
   axes
+}
+
+// Turns two axes in their plane, until they're the principal ones there.
+fn separated(generators: [Vector], long: Axis, short: Axis) -> (Axis, Axis) {
+  if not short.radius < 1e-100 * long.radius {
+    found = principal_axes(generators, directions([long, short]))
+    return (found[0], found[1])
+  }
+
+  // Jacobi's method squares the ratio of the radii, which could underflow. This turn is so slight
+  // that its cosine is 1.
+  shared =
+    generators.sum(each => dot(each, long.direction) / long.radius * dot(each, short.direction))
+  var a = copy long.direction, b = copy short.direction
+  vector.rotate(edit a, edit b, 1.0, shared / long.radius)
+  (Axis { ..long, direction: a }, Axis { direction: b, radius: reach(generators, b) })
 }
 
 // Makes each direction perpendicular to those after it, and to `fixed`. A turn keeps any error in
