@@ -1,0 +1,30 @@
+// Checks that a part that's moved to its hit is still apart from the other shape, and can go back.
+
+import ellipsoid { Ellipsoid, Hit }
+import ./samples { is_near }
+import ./shapes { circle }
+
+fn hit_of(part: Ellipsoid, other: Ellipsoid, displacement: [F64]) -> Hit {
+  :hit(hit) = part.sweep(other, displacement) else panic("it should be a hit")
+  hit
+}
+
+test "a circle that's moved to its hit is just apart, however often it's pushed again" {
+  x = each(0.0, 100.0, 1000.0, 1e6)
+  var part = circle(x, 0.0)
+  post = circle(x + 5.0, 1.2)
+  hit = hit_of(part, post, [10.0, 0.0])
+  expect hit.share.is_near(0.34, 1e-8)
+  expect hit.direction is some(direction) and is_near(direction, [0.8, 0.6], 1e-6)
+
+  part = part.moved([hit.share * 10.0, 0.0])
+  expect part.contact(post) is :apart(found) and found.gap < 1e-11 * (x + 10.0)
+  for _ in 0..100 {
+    expect part.sweep(post, [-10.0, 0.0]) == :clear
+    share = hit_of(part, post, [10.0, 0.0]).share
+    expect share < 1e-6
+    part = part.moved([share * 10.0, 0.0])
+  }
+
+  expect part.sweep(post, [-10.0, 0.0]) == :clear
+}
