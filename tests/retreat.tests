@@ -1,7 +1,9 @@
 // Checks that a part that's moved to its hit is still apart from the other shape, and can go back.
 
 import ellipsoid { Ellipsoid, Hit }
+import random
 import ./samples { is_near }
+import ./separation { Scene }
 import ./shapes { circle }
 
 fn hit_of(part: Ellipsoid, other: Ellipsoid, displacement: [F64]) -> Hit {
@@ -27,4 +29,24 @@ test "a circle that's moved to its hit is just apart, however often it's pushed 
   }
 
   expect part.sweep(post, [-10.0, 0.0]) == :clear
+}
+
+fn expect_free_parts(seed: u32) {
+  var rng = random.new(seed)
+  for _ in 0..5 {
+    Scene { first, second, displacement } = separation.any_scene(edit rng)
+    var part = first
+    for _ in 0..2 {
+      :hit(hit) = part.sweep(second, displacement) else break
+      if hit.share == 0.0 { break }
+
+      part = part.moved(displacement.map(x => hit.share * x))
+      expect part.contact(second) is :apart(_)
+      expect part.sweep(second, displacement.map(x => -x)) == :clear
+    }
+  }
+}
+
+test "any shape that's moved to its hit is apart, and free to go back" (seed: u32) {
+  expect_free_parts(seed)
 }

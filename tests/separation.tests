@@ -32,9 +32,9 @@ fn shifted(shape: Ellipsoid, shift: [F64]) -> Ellipsoid {
   shape.transform(samples.diagonal(shift.map(_ => 1.0)), shift)
 }
 
-data Scene { first: Ellipsoid, second: Ellipsoid, displacement: List<F64> }
+pub data Scene { first: Ellipsoid, second: Ellipsoid, displacement: List<F64> }
 
-fn any_scene(edit rng: Rng) -> Scene {
+pub fn any_scene(edit rng: Rng) -> Scene {
   dimension = rng.between(1, 5)
   size = (10.0).powi(rng.between(-200, 200))
   far = size * (10.0).powi(rng.below(2) * rng.below(15))
