@@ -1,6 +1,9 @@
 # Notes
 
 ## Open questions about the spec
+- What should a hit do if a move pads the part by more than a few roundings, as it does a needle? It
+  can't both be that sharp and leave the part apart. Leaving it apart is rule 10, so that comes
+  first, and the hit is earlier by the padding.
 - How much may one band widen for the sake of another? An ellipsoid can't hold one band's rounding
   without growing in every direction. So a change of units lets the other bands give by the same
   share as the ranges: up to 3%, or up to 41% beside a coordinate that has hardly any digits.
@@ -23,7 +26,8 @@
 9. My choice of units doesn't decide whether my data is flat, or which parts pass, beyond rounding
    and the excess that I allowed. README.md gives the limit on how far apart the units may be.
 10. If I'm told apart or clear, no point belongs to both shapes, at rest or anywhere along the move.
-    The gap is never overstated, and a hit is never late.
+    The gap is never overstated, and a hit is never late. If a hit's share is above 0, my part is
+    apart from the other shape once I've moved it that far, and is free to go straight back.
 11. If I'm told overlapping, both shapes contain the point that I'm given. So swapping the shapes
     never turns overlapping into apart.
 12. I'm told touching only when rounding can't settle it. Units change neither the kind of answer

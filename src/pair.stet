@@ -26,7 +26,7 @@ pub type Pair {
   magnitudes: Vector,
 
   // How far the parts reach together in each coordinate.
-  widths: Vector,
+  pub readonly widths: Vector,
 
   // The half-sides of boxes that hold how far `contains` may go beyond the parts.
   leeway: List<Vector>,
@@ -102,11 +102,7 @@ pub fn Plane.safe_share(self, displacement: [F64]) -> F64 {
 // none beyond rounding, and its shares lead to points that are about that near.
 pub fn Pair.probe(self, distance: F64) -> Probe fails Problem {
   blur = @blur()
-
-  // The search allows for more rounding than the measuring does. So a direction that looks better
-  // to it really is, and it never chases its own noise.
-  padding = 1.5 * F64(blur.size).sqrt()
-  var parts = @parts + [blur.map(side => vector.scaled(side, padding))]
+  var parts = @parts + [blur.map(side => vector.scaled(side, padding(blur)))]
   if distance > 0.0 {
     parts.push(vector.standard_basis(@offset.size).map(each => vector.scaled(each, distance)))
   }
@@ -117,6 +113,10 @@ pub fn Pair.probe(self, distance: F64) -> Probe fails Problem {
   if not found.upper().is_finite() { fail :overflow }
   Probe { plane: @plane_along(found.direction() else [], blur), split: found }
 }
+
+// The search allows for more rounding than the measuring does. So a direction that looks better to
+// it really is, and it never chases its own noise.
+fn padding(blur: [Vector]) -> F64 { 1.5 * F64(blur.size).sqrt() }
 
 // Returns whether the offset is inside the sum, or the direction is nearly the best for showing
 // that it isn't.
@@ -131,13 +131,23 @@ fn Pair.blur(self) -> List<Vector> {
   @leeway + Rounding.per_coordinate(@magnitudes, widths, widths.size).moves()
 }
 
+// Returns by how much the gap along each unit vector is wider than a search needs, to be sure of
+// finding a plane. It's negative if there's too little room.
+pub fn Pair.spare_gaps(self, directions: [Vector]) -> List<F64> {
+  blur = @blur()
+  directions.map(each => @gap_along(each, blur) - padding(blur) * reach(blur, each))
+}
+
+fn Pair.gap_along(self, direction: [F64], blur: [Vector]) -> F64 {
+  dot(direction, @offset)
+    - @parts.sum(part => reach(part, direction))
+    - blur.sum(side => dot(side, direction).abs())
+}
+
 fn Pair.plane_along(self, take direction: Vector, blur: [Vector]) -> Plane? {
   if direction.size != @offset.size { return none }
 
-  gap = dot(direction, @offset)
-    - @parts.sum(part => reach(part, direction))
-    - blur.sum(side => dot(side, direction).abs())
-
+  gap = @gap_along(direction, blur)
   if gap > 0.0 and gap.is_finite() and vector.is_finite(direction) {
     Plane { direction, gap }
   } else {

@@ -8,13 +8,19 @@ pub type Sweep =
   | hit(Hit)
 
 pub data Hit {
-  // How much of the move is made before they first meet, from 0 to 1. It's never too much.
+  // How much of the move is made before they first meet, from 0 to 1. It's never too much, and
+  // unless it's 0, the first shape is still apart from the second once it's moved that far.
   share: F64,
 
   // A unit vector from the first shape toward the second, perpendicular to a plane that's between
   // them at that moment. It's none just when the share is 0.
   direction: List<F64>?,
 }
+
+const at_once = Hit { share: 0.0, direction: none }
+
+// Each try leaves twice the room, and one or two are usually enough.
+const max_tries = 64
 
 spec fn Hit.is_valid(self) -> Bool {
   match @direction {
@@ -39,22 +45,79 @@ pub fn Ellipsoid.sweep(self, other: Ellipsoid, displacement: [F64]) -> Sweep fai
 
   if not vector.length(displacement).is_finite() { fail :overflow }
 
-  // Each round finds a plane between the shapes, and moves as far as that plane shows to be safe.
-  // So wherever this stops, the hit isn't late.
   start = Pair(self, other)
-  var hit = Hit { share: 0.0, direction: none }
+  steps = approach(start, displacement) else return :clear
+  :hit(@stop_short(other, displacement, start, steps))
+}
+
+// A plane that's perpendicular to `direction` is between the shapes for this share of a move.
+type Step { share: F64, direction: Vector }
+  claim 0.0 < @share <= 1.0 and vector.is_finite(@direction)
+
+// Returns the steps that lead to a hit, or none if the move is clear. Each finds a plane between
+// the shapes, and moves as far as that plane shows to be safe. So wherever they stop, the hit isn't
+// late.
+fn approach(start: Pair, displacement: [F64]) -> List<Step>? fails Problem {
+  claim succeeds or fails :overflow
+
+  var steps = List<Step>(), reached = 0.0
   for _ in 0..pair.max_rounds {
-    invariant hit.is_valid()
+    invariant reached >= 0.0
 
-    probe = start.moved(displacement, hit.share).probe(0.0)
+    probe = start.moved(displacement, reached).probe(0.0)
     plane = probe.plane else break
-    share = (hit.share + plane.safe_share(displacement)).nextafter(0.0)
-    if share >= 1.0 { return :clear }
-    if not share > hit.share { break }
+    share = (reached + plane.safe_share(displacement)).nextafter(0.0)
+    if share >= 1.0 { return none }
+    if not share > reached { break }
 
-    hit = Hit { share, direction: plane.direction }
+    // A plane that's parallel to the move, as far as rounding can tell, is no use for backing off.
+    if vector.dot(plane.direction, displacement) > 0.0 {
+      steps.push(Step { share, direction: plane.direction })
+    }
+
+    reached = share
     if probe.is_last() { break }
   }
 
-  :hit(hit)
+  steps
+}
+
+// Backs off from the steps, until one of their planes still leaves room once this shape is moved
+// there. It's then apart from the other, and going back takes it away from that plane. Each try
+// makes the move, since that can pad a thin shape by far more than its rounding.
+fn Ellipsoid.stop_short(
+  self,
+  other: Ellipsoid,
+  displacement: [F64],
+  start: Pair,
+  steps: [Step],
+) -> Hit fails Problem {
+  claim if succeeds { result.is_valid() }
+  claim if other.center.size == @center.size { succeeds or fails :overflow }
+
+  places = List.filled_by(displacement.size, i => {
+    if displacement[i] == 0.0 { 0.0 } else { other.center[i].abs() + start.widths[i] }
+  })
+
+  (slips, directions) = (Rounding(places, 0.0, places.size), steps.map(step => step.direction))
+  var share = steps.map(step => step.share).max() else return at_once
+  var gaps = start.moved(displacement, share).spare_gaps(directions)
+  for tries in 0..max_tries {
+    // In a graze, an earlier plane faces the move better than the last, and so gives up less of it.
+    shares = List.filled_by(steps.size, k => {
+      missing = max(slips.along(directions[k]).ldexp(tries) - gaps[k], 0.0)
+      min(share - missing / vector.dot(directions[k], displacement), steps[k].share)
+    })
+
+    best = shares.find_max_by(each => each) else break
+    share = shares[best]
+    if not 0.0 < share <= steps[best].share { break }
+
+    // No share of a valid displacement is invalid, so only an overflow can be refused.
+    there = @moved(vector.scaled(displacement, share)) catch _ { fail :overflow }
+    gaps = Pair(there, other).spare_gaps(directions)
+    if gaps[best] > 0.0 { return Hit { share, direction: steps[best].direction } }
+  }
+
+  at_once
 }

@@ -4,7 +4,7 @@ import ellipsoid { Ellipsoid, Hit }
 import random
 import ./samples { is_near }
 import ./separation { Scene }
-import ./shapes { circle }
+import ./shapes { circle, spanned }
 
 fn hit_of(part: Ellipsoid, other: Ellipsoid, displacement: [F64]) -> Hit {
   :hit(hit) = part.sweep(other, displacement) else panic("it should be a hit")
@@ -41,7 +41,7 @@ fn expect_free_parts(seed: u32) {
       if hit.share == 0.0 { break }
 
       part = part.moved(displacement.map(x => hit.share * x))
-      expect part.contact(second) is :apart(_)
+      expect part.contact(second) is :apart(_) and second.contact(part) is :apart(_)
       expect part.sweep(second, displacement.map(x => -x)) == :clear
     }
   }
@@ -49,4 +49,26 @@ fn expect_free_parts(seed: u32) {
 
 test "any shape that's moved to its hit is apart, and free to go back" (seed: u32) {
   expect_free_parts(seed)
+}
+
+test "a thin ellipse stops short by about what the move pads it, and no more" {
+  (x, thin) = (each(0.0, 1000.0, 1e6), (10.0).powi(-each(0..9)))
+  part = spanned([x, 0.0], [[0.6, 0.8], [-0.8 * thin, 0.6 * thin]], excess: 0.0)
+  (tip, post) = (part.axes[0].radius, circle(x + 3.0, 4.0))
+  padding = part.moved([1.8, 2.4]).axes[0].radius - tip
+  gap = 5.0 - tip - post.axes[0].radius
+  early = gap - 10.0 * hit_of(part, post, [6.0, 8.0]).share
+  expect early.abs() <= 1e-13 * (x + 5.0) + 2.0 * padding
+}
+
+test "a graze far from zero stops only a little short" {
+  share = hit_of(circle(1e6, 0.0), circle(1e6 + 5.0, 2.0), [10.0, 0.0]).share
+  expect 0.4999 < share <= 0.5
+}
+
+test "a part with no room left hits at 0, but can still go back" {
+  (part, post) = (circle(1e6, 0.0), circle(1e6 + 2.0 + 3e-10, 0.0))
+  expect part.contact(post) is :apart(_)
+  expect hit_of(part, post, [1.0, 0.0]) == Hit { share: 0.0, direction: none }
+  expect part.sweep(post, [-1.0, 0.0]) == :clear
 }

@@ -167,18 +167,29 @@ test "moving in from a normal's edge doesn't move a point along an axis" {
   expect_true_contacts(3276805)
 }
 
-test "a hit is never late, and is at 0 just when the shapes aren't apart" (seed: u32) {
+// Returns how much the least share of the move pads the first shape's radii, in all.
+fn Scene.padding(self) -> F64 {
+  nudged = @first.moved(@displacement.map(x => if x == 0.0 { 0.0 } else { 5e-324 }))
+  radii = (nudged.axes + nudged.normals).map(axis => axis.radius)
+  minus(radii, (@first.axes + @first.normals).map(axis => axis.radius)).sum(x => x.abs())
+}
+
+test "a hit is never late, and is at 0 just when there's no room to move" (seed: u32) {
   var rng = random.new(seed)
   for _ in 0..5 {
     scene = any_scene(edit rng)
-    is_apart = scene.first.contact(scene.second) is :apart(_)
+    contact = scene.first.contact(scene.second)
+    is_apart = contact is :apart(_)
     :hit(hit) = scene.first.sweep(scene.second, scene.displacement) else {
       expect is_apart
       continue
     }
 
     expect 0.0 <= hit.share <= 1.0
-    expect is_apart == (hit.share > 0.0) and is_apart == (hit.direction is not none)
+    expect (hit.share > 0.0) == (hit.direction is not none) and (is_apart or hit.share == 0.0)
+    if hit.share == 0.0 and contact is :apart(found) {
+      expect found.gap <= scene.allowance() + 8.0 * scene.padding()
+    }
 
     // The plane is still between them, and the first shape has been nearing it all along.
     direction = hit.direction else continue
