@@ -1,7 +1,9 @@
 // Checks that a hit within a flat has a direction in that flat, so a part that bounces stays there.
 
+import math
+import random { Rng }
 import ./samples { Points, is_near }
-import ./shapes { spanned }
+import ./shapes { around, spanned }
 
 test "two ellipses in a tilted plane hit within that plane" {
   half_axes: Points = [[2.0, 3.0, 0.0], [-3.0, 2.0, 1.0]]
@@ -9,4 +11,45 @@ test "two ellipses in a tilted plane hit within that plane" {
   :hit(hit) = part.sweep(post, [20.0, 30.0, 0.0]) else panic("it should be a hit")
   expect hit.share.is_near(0.32679, 1e-5)
   expect hit.direction is some(direction) and is_near(direction, [0.094927, 0.98697, 0.12994], 5e-6)
+}
+
+// Returns a ball of any rank from 0 to `dimension`, around the center, and its points.
+fn any_points(edit rng: Rng, center: [F64]) -> Points {
+  spreads = center.map(_ => [0.0, 1.0, (10.0).pow(-2.0 * rng.float())][rng.below(3)])
+  samples.tilted(edit rng, 8, spreads, 0.0).map(point => samples.plus(point, center))
+}
+
+fn expect_within_flat(seed: u32) {
+  var rng = random.new(seed)
+  for _ in 0..5 {
+    // The scene is made within the flat, and aims the first shape's mean at the second's.
+    rank = rng.between(1, 4)
+    start = samples.unit(samples.gaussian(edit rng, 1, rank)[0]).map(x => 20.0 * x)
+    (first, second) = (any_points(edit rng, start), any_points(edit rng, start.map(_ => 0.0)))
+    stretch = [2.0, 1e6][rng.below(2)]
+    displacement = samples.minus(second[0], first[0]).map(x => stretch * x)
+    :hit(plain) = around(first).sweep(around(second), displacement) else panic("it should be a hit")
+    if plain.share == 0.0 { continue }
+
+    n = rank + rng.between(1, 3)
+    units = samples.any_units(edit rng, n, [0.0, 5.0, 40.0][rng.below(3)])
+    turn = samples.rotation(edit rng, n)
+    matrix = List.filled_by(n, i => turn[i][..rank].map(x => x * units[i]))
+    far = (10.0).powi(rng.below(4))
+    shift = units.map(unit => unit * far * rng.normal())
+    (part, post) =
+      (around(samples.mapped(first, matrix, shift)), around(samples.mapped(second, matrix, shift)))
+    zeros = shift.map(_ => 0.0)
+    :hit(hit) = part.sweep(post, samples.mapped([displacement], matrix, zeros)[0])
+      else panic("it should be a hit")
+    direction = hit.direction else panic("it should have a direction")
+
+    // Each coordinate is put back on its own scale, where the flat's normals are known.
+    own = samples.unit(List.filled_by(n, i => direction[i] / units[i]))
+    for k in rank..n { expect math.dot(own, turn.map(row => row[k])).abs() <= 1e-6 }
+  }
+}
+
+test "shapes of any rank that move within one flat hit within it, in any units" (seed: u32) {
+  expect_within_flat(seed)
 }
