@@ -36,6 +36,7 @@
 14. My choice of units doesn't change what a move does to a shape, beyond rounding. If that's as
     wide as the shape in one coordinate, those that aren't moved keep their ranges. Short of that, a
     sloping flat thickens by only a few times the rounding times its slope.
+15. When one flat holds both shapes and the move, up to rounding, a hit's direction lies in it too.
 
 ## Other rules
 - In d dimensions, a direction is flat if the spread along it is within about 4 d rounding errors of

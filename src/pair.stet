@@ -111,7 +111,7 @@ pub fn Pair.probe(self, distance: F64) -> Probe fails Problem {
     else return Probe { split: none, plane: none }
 
   if not found.upper().is_finite() { fail :overflow }
-  Probe { plane: @plane_along(found.direction() else [], blur), split: found }
+  Probe { plane: @measure_plane(found.direction() else [], blur), split: found }
 }
 
 // The search allows for more rounding than the measuring does. So a direction that looks better to
@@ -144,7 +144,12 @@ fn Pair.gap_along(self, direction: [F64], blur: [Vector]) -> F64 {
     - blur.sum(side => dot(side, direction).abs())
 }
 
-fn Pair.plane_along(self, take direction: Vector, blur: [Vector]) -> Plane? {
+// Returns the plane that's perpendicular to a unit vector, if it's between the shapes.
+pub fn Pair.plane_along(self, take direction: Vector) -> Plane? {
+  @measure_plane(direction, @blur())
+}
+
+fn Pair.measure_plane(self, take direction: Vector, blur: [Vector]) -> Plane? {
   if direction.size != @offset.size { return none }
 
   gap = @gap_along(direction, blur)

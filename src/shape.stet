@@ -4,6 +4,7 @@ part contact, image, move, nearest, rescale, sweep
 
 import math { tau }
 import ./axis { Axis, principal_axes, reach, squared_gauge }
+import ./equations { Equations }
 import ./frame { Frame }
 import ./pair { Pair, Plane }
 import ./problem { Problem }

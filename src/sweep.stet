@@ -13,7 +13,8 @@ pub data Hit {
   share: F64,
 
   // A unit vector from the first shape toward the second, perpendicular to a plane that's between
-  // them at that moment. It's none just when the share is 0.
+  // them at that moment. It lies in any flat that holds both shapes and the move, and is none just
+  // when the share is 0.
   direction: List<F64>?,
 }
 
@@ -47,12 +48,23 @@ pub fn Ellipsoid.sweep(self, other: Ellipsoid, displacement: [F64]) -> Sweep fai
 
   start = Pair(self, other)
   steps = approach(start, displacement) else return :clear
-  :hit(@stop_short(other, displacement, start, steps))
+  level = @within_flat(other, displacement, start, steps) else steps
+  :hit(@stop_short(other, displacement, start, level))
 }
 
 // A plane that's perpendicular to `direction` is between the shapes for this share of a move.
 type Step { share: F64, direction: Vector }
   claim 0.0 < @share <= 1.0 and vector.is_finite(@direction)
+
+// Returns none unless the move nears the plane, since backing off from it would gain nothing.
+fn Step.of(share: F64, plane: Plane, displacement: [F64]) -> Step? {
+  direction = plane.direction
+  if 0.0 < share <= 1.0 and vector.dot(direction, displacement) > 0.0 {
+    Step { share, direction }
+  } else {
+    none
+  }
+}
 
 // Returns the steps that lead to a hit, or none if the move is clear. Each finds a plane between
 // the shapes, and moves as far as that plane shows to be safe. So wherever they stop, the hit isn't
@@ -70,16 +82,59 @@ fn approach(start: Pair, displacement: [F64]) -> List<Step>? fails Problem {
     if share >= 1.0 { return none }
     if not share > reached { break }
 
-    // A plane that's parallel to the move, as far as rounding can tell, is no use for backing off.
-    if vector.dot(plane.direction, displacement) > 0.0 {
-      steps.push(Step { share, direction: plane.direction })
-    }
-
+    if Step.of(share, plane, displacement) is some(step) { steps.push(step) }
     reached = share
     if probe.is_last() { break }
   }
 
   steps
+}
+
+// Turns the steps' planes until their directions lie in the flat that holds both shapes and the
+// move. Returns none if there's no such flat, or if the hit is across it, from one face to the
+// other.
+fn Ellipsoid.within_flat(
+  self,
+  other: Ellipsoid,
+  displacement: [F64],
+  start: Pair,
+  steps: [Step],
+) -> List<Step>? {
+  if @normals.is_empty() or other.normals.is_empty() { return none }
+
+  reached = try steps.map(step => step.share).max()
+  spans = List.filled_by(displacement.size, i => start.offset[i].abs() + start.widths[i])
+  error = Rounding.per_coordinate(other.center, spans, spans.size)
+
+  // A long move is cut down to the pair's size, or its rounding would count as a dimension.
+  longest = List.filled_by(spans.size, i => displacement[i].abs() / spans[i]).max() else 0.0
+  body =
+    axis.generators(@axes + other.axes) + [vector.scaled(displacement, 1.0 / max(longest, 1.0))]
+  margin = axis.generators(@normals + other.normals)
+  if dwarfs(body, margin + error.moves()) { return none }
+
+  flat = flat_of(body, margin, error)
+  if flat.normals.is_empty() { return none }
+
+  level = steps.filter_map(step => {
+    plane = try start.plane_along(try vector.unit(projected(step.direction, flat.directions)))
+    Step.of(min(plane.safe_share(displacement), reached), plane, displacement)
+  })
+
+  best = try level.max_by(step => step.share)
+  lost = (reached - best.share) * vector.dot(best.direction, displacement)
+  if lost <= 4.0 * (error.along(best.direction) + reach(margin, best.direction)) {
+    level
+  } else {
+    none
+  }
+}
+
+// Returns whether the generators reach far beyond the noise in every direction, so that no flat
+// holds them. That's much quicker to tell than which flat does.
+fn dwarfs(generators: [Vector], noise: [Vector]) -> Bool {
+  equations = Equations(List.filled_by(generators[0].size, i => generators.map(each => each[i])))
+  noise.sum(each => vector.length(equations.heights(each))) < 1e-3
 }
 
 // Backs off from the steps, until one of their planes still leaves room once this shape is moved

@@ -3,7 +3,7 @@
 import math
 import random { Rng }
 import ./samples { Points, is_near }
-import ./shapes { around, spanned }
+import ./shapes { around, disc, spanned }
 
 test "two ellipses in a tilted plane hit within that plane" {
   half_axes: Points = [[2.0, 3.0, 0.0], [-3.0, 2.0, 1.0]]
@@ -13,7 +13,7 @@ test "two ellipses in a tilted plane hit within that plane" {
   expect hit.direction is some(direction) and is_near(direction, [0.094927, 0.98697, 0.12994], 5e-6)
 }
 
-// Returns a ball of any rank from 0 to `dimension`, around the center, and its points.
+// Returns points of any rank, around the center.
 fn any_points(edit rng: Rng, center: [F64]) -> Points {
   spreads = center.map(_ => [0.0, 1.0, (10.0).pow(-2.0 * rng.float())][rng.below(3)])
   samples.tilted(edit rng, 8, spreads, 0.0).map(point => samples.plus(point, center))
@@ -22,7 +22,7 @@ fn any_points(edit rng: Rng, center: [F64]) -> Points {
 fn expect_within_flat(seed: u32) {
   var rng = random.new(seed)
   for _ in 0..5 {
-    // The scene is made within the flat, and aims the first shape's mean at the second's.
+    // The scene is made within the flat, and aims a point of one shape at a point of the other.
     rank = rng.between(1, 4)
     start = samples.unit(samples.gaussian(edit rng, 1, rank)[0]).map(x => 20.0 * x)
     (first, second) = (any_points(edit rng, start), any_points(edit rng, start.map(_ => 0.0)))
@@ -52,4 +52,12 @@ fn expect_within_flat(seed: u32) {
 
 test "shapes of any rank that move within one flat hit within it, in any units" (seed: u32) {
   expect_within_flat(seed)
+}
+
+test "a disc that drops onto another, however slightly, still hits along their normal" {
+  (height, drift) = (each(1.0, 1e-13), each(0.0, 0.5))
+  :hit(hit) =
+    disc(height).sweep(disc(), [drift, 0.0, -2.0 * height]) else panic("it should be a hit")
+  expect hit.share.is_near(0.5, 0.01)
+  expect hit.direction is some(direction) and is_near(direction, [0.0, 0.0, -1.0], 1e-6)
 }
