@@ -71,7 +71,7 @@ fn any_direction(edit rng: Rng, dimension: Size) -> List<F64> {
   samples.unit(samples.gaussian(edit rng, 1, dimension)[0])
 }
 
-test "shapes of any rank that share an inner point overlap, in any units" (seed: u32) {
+fn expect_overlaps(seed: u32) {
   var rng = random.new(seed)
   for _ in 0..10 {
     (first, second) = any_two(edit rng)
@@ -81,6 +81,12 @@ test "shapes of any rank that share an inner point overlap, in any units" (seed:
     expect fit(first, units).contact(fit(Ball { ..second, center }, units)) is :overlapping(_)
   }
 }
+
+test "shapes of any rank that share an inner point overlap, in any units" (seed: u32) {
+  expect_overlaps(seed)
+}
+
+test "a tiny rod overlaps a flat that it crosses near its tip" { expect_overlaps(3602506987) }
 
 test "shapes that only just overlap, or only just miss, are told apart in any units" (seed: u32) {
   var rng = random.new(seed)
