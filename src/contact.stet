@@ -77,7 +77,12 @@ fn shared_point(first: Ellipsoid, second: Ellipsoid, both: Pair) -> Vector? {
     each.lower() > 1.0 or (each.upper() <= 1.0 and meeting_point(first, second, each) is not none)
   })
 
-  meeting_point(first, second, found)
+  if meeting_point(first, second, found) is some(point) { return point }
+
+  // Rounding can take the point just outside a thin shape, where the other has room to spare.
+  (forward, backward) = own_shares(found.shares(), first.dimension())
+  shared(first, second, first.point_inside(forward))
+    else shared(first, second, second.point_inside(backward))
 }
 
 // A split leads to the same point from either center, but for rounding. Each coordinate is taken
