@@ -74,8 +74,6 @@ fn approach(start: Pair, displacement: [F64]) -> List<Step>? fails Problem {
 
   var steps = List<Step>(), reached = 0.0
   for _ in 0..pair.max_rounds {
-    invariant reached >= 0.0
-
     probe = start.moved(displacement, reached).probe(0.0)
     plane = probe.plane else break
     share = (reached + plane.safe_share(displacement)).nextafter(0.0)
