@@ -75,7 +75,7 @@ pub fn Ellipsoid.project(self, directions: [List<F64>]) -> Ellipsoid fails Probl
 }
 
 // None of the first `count` directions is zero, and no two are further from a right angle than
-// NOTES.md allows.
+// README.md allows.
 spec fn are_perpendicular(directions: [List<F64>], count: Int) -> Bool {
   every i in 0..count {
     vector.unit(directions[i]) is some(later) and every j in 0..i {
