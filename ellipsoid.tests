@@ -60,6 +60,7 @@ test "a request that rounding rules out isn't called a success" {
 
 expect enclose([[0.0], [1.0]], F64.infinity()) is :tight(_)
 expect enclose([], 0.1) fails :no_points
+expect enclose([], -1.0) fails :invalid_excess
 expect enclose([[1.0, 2.0], [1.0]], 0.1) fails :wrong_dimension(1)
 expect enclose([[1.0], [F64.nan()]], 0.1) fails :not_finite(1)
 expect enclose([[1.0]], -0.1) fails :invalid_excess

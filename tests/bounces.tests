@@ -1,5 +1,6 @@
 // Checks that a hit within a flat has a direction in that flat, so a part that bounces stays there.
 
+import ellipsoid
 import math
 import random { Rng }
 import ./samples { Points, is_near }
@@ -60,4 +61,23 @@ test "a disc that drops onto another, however slightly, still hits along their n
     disc(height).sweep(disc(), [drift, 0.0, -2.0 * height]) else panic("it should be a hit")
   expect hit.share.is_near(0.5, 0.01)
   expect hit.direction is some(direction) and is_near(direction, [0.0, 0.0, -1.0], 1e-6)
+}
+
+// One disc slides over another, and sinks from this far above it to as far below.
+fn sinking_hit(height: F64) -> ellipsoid.Hit {
+  part = spanned([-5.0, 0.0, 1.0 + height], [[1.0, 0.0, 0.0], [0.0, 1.0, 0.0]])
+  :hit(hit) = part.sweep(disc(1.0), [10.0, 0.0, -2.0 * height]) else panic("it should be a hit")
+  hit
+}
+
+test "a sliding disc that sinks by more than rounding meets another face to face" {
+  hit = sinking_hit(3e-14)
+  expect 0.35 <= hit.share <= 0.5
+  expect hit.direction is some(direction) and is_near(direction, [0.0, 0.0, -1.0], 1e-6)
+}
+
+test "a sliding disc that sinks only by rounding meets another rim to rim" {
+  hit = sinking_hit(1e-15)
+  expect hit.share.is_near(0.3, 3e-5)
+  expect hit.direction is some(direction) and is_near(direction, [1.0, 0.0, 0.0], 1e-6)
 }

@@ -41,6 +41,19 @@ test "an ellipse overlaps one that crosses it, itself, and one inside it" {
   _ = overlap(long, circle(3.0, 0.0, 0.1))
 }
 
+test "an overlap's point is a center that both shapes contain, and the first shape's if it can be" {
+  expect overlap(circle(0.0, 0.0), circle(0.5, 0.0)) == [0.0, 0.0]
+  expect overlap(circle(0.5, 0.0), circle(0.0, 0.0)) == [0.5, 0.0]
+  expect overlap(circle(0.0, 0.0, 5.0), circle(3.0, 0.0)) == [3.0, 0.0]
+  expect overlap(circle(3.0, 0.0), circle(0.0, 0.0, 5.0)) == [3.0, 0.0]
+}
+
+test "segments in one coordinate are apart by the gap between their ends" {
+  found = apart(fitted([[0.0], [2.0]]), fitted([[5.0], [9.0]]), 3.0)
+  expect is_near(found.direction, [1.0], 1e-6)
+  expect is_near(found.on_first, [2.0], 1e-6) and is_near(found.on_second, [5.0], 1e-6)
+}
+
 test "circles that all but touch are told apart" {
   _ = overlap(circle(0.0, 0.0), circle(1.9999, 0.0))
   _ = apart(circle(0.0, 0.0), circle(2.0001, 0.0), 0.0001)

@@ -30,6 +30,15 @@ test "shifting its hertz leaves its farads as they were" {
   expect image.contains([0.0, 1.09e-12]) and not image.contains([0.0, 1.11e-12])
 }
 
+test "a tilted ellipse's coordinates can be swapped, scaled and shifted at once" {
+  image = shapes.tilted_ellipse().transform([[0.0, -2.0], [1.0, 0.0]], [40.0, -10.0])
+  expect is_about(image.volume(), 314.16)
+  (direction, reach) = each(([1.0, 0.0], 17.088), ([0.0, 1.0], 7.2111))
+  (low, high) = image.extent(direction)
+  expect is_about(low, -reach) and is_about(high, reach)
+  expect image.contains([-15.84, 5.94]) and not image.contains([15.84, 5.94])
+}
+
 // Each new coordinate is a different old one, times its factor, plus its shift.
 data Conversion { picks: Points, factors: List<F64>, shift: List<F64> }
 

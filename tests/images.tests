@@ -17,6 +17,13 @@ test "a singular map flattens, and a tall one embeds" {
   expect raised.rank() == 2 and raised.volume_in_flat().is_near(50.0 * pi, 1e-10)
 }
 
+test "a map that uses one coordinate twice gives a segment along the diagonal" {
+  image = tilted_ellipse().transform([[1.0, 0.0], [1.0, 0.0]], [0.0, 0.0])
+  expect image.rank() == 1 and samples.is_near(image.center, [10.0, 10.0], 1e-3)
+  expect image.axes[0].radius.is_near(10.198, 1e-3) and image.contains([17.0, 17.0])
+  expect not image.contains([17.3, 17.3]) and not image.contains([17.0, 17.000001])
+}
+
 test "a shadow's coordinates are distances along the directions" {
   shadow = tilted_ellipse().project([[-8.0, 6.0]])
   expect shadow.center[0].is_near(4.0, 1e-12) and shadow.axes[0].radius.is_near(5.0, 1e-12)
@@ -179,6 +186,7 @@ expect tilted_ellipse().transform([[F64.nan(), 0.0]], [0.0]) fails :not_finite(0
 expect tilted_ellipse().transform([[1.0, 0.0]], [0.0, 0.0]) fails :invalid_shift
 expect tilted_ellipse().transform([[1.0, 0.0]], [F64.nan()]) fails :invalid_shift
 expect tilted_ellipse().transform([[1e308, 0.0]], [0.0]) fails :overflow
+expect tilted_ellipse().transform([[1.0]], [F64.nan()]) fails :wrong_dimension(0)
 expect tilted_ellipse().project([[1.0, 0.0], [1.0, 1.0]]) fails :not_perpendicular(1)
 expect tilted_ellipse().project([[1.0, 0.0], [0.0, 1.0], [1.0, 0.0]]) fails :not_perpendicular(2)
 expect tilted_ellipse().project([[1.0, 0.0], [0.0, -0.0]]) fails :zero_direction(1)

@@ -35,6 +35,12 @@ test "a move that ends in a touch, or grazes, is a hit" {
   expect circle(0.0, 0.0).sweep(circle(5.0, 2.0 + 1e-12), [10.0, 0.0]) == :clear
 }
 
+test "a segment in one coordinate hits another, unless it stops short" {
+  (part, post) = (fitted([[0.0], [2.0]]), fitted([[5.0], [9.0]]))
+  expect is_near(hit_at(part.sweep(post, [6.0]), 0.5), [1.0], 1e-6)
+  expect part.sweep(post, [2.9]) == :clear
+}
+
 test "a point doesn't jump over a disc" {
   direction = hit_at(fitted([[0.5, 0.0, -1.0]]).sweep(disc(), [0.0, 0.0, 4.0]), 0.25)
   expect is_near(direction, [0.0, 0.0, 1.0], 1e-6)
@@ -67,6 +73,7 @@ test "a move in farads hits beside coordinates in hertz" {
 }
 
 expect circle(0.0, 0.0).sweep(disc(), [1.0, 0.0]) fails :different_dimensions
+expect shapes.tilted_ellipse().sweep(fitted([[0.0]]), [F64.nan()]) fails :different_dimensions
 expect circle(0.0, 0.0).sweep(circle(5.0, 0.0), [1.0, 0.0, 0.0]) fails :invalid_displacement
 expect circle(0.0, 0.0).sweep(circle(0.0, 0.0), [F64.nan(), 0.0]) fails :invalid_displacement
 expect circle(0.0, 0.0).sweep(circle(5.0, 0.0), [F64.infinity(), 0.0]) fails :invalid_displacement
