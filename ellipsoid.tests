@@ -1,6 +1,6 @@
 import math { pi }
 import random
-import /tests/samples
+import /tests/helpers/samples
 
 fn tight(points: [List<F64>], excess: F64) -> Fit {
   :tight(fit) = enclose(points, excess) else panic("the fit isn't tight")

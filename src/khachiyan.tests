@@ -1,6 +1,6 @@
 import random
 import ./moments { Moments, Root }
-import /tests/samples
+import /tests/helpers/samples
 
 fn root_of(lifted: [Vector], weights: [F64]) -> Root {
   var sums = Moments(lifted[0].size)

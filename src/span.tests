@@ -1,5 +1,5 @@
 import random
-import /tests/samples
+import /tests/helpers/samples
 
 fn rank(points: [Vector]) -> Int? { (try Span.of(points)).directions.size }
 

@@ -1,6 +1,6 @@
 import random { Rng }
 import ./axis { reach }
-import /tests/samples
+import /tests/helpers/samples
 
 fn best(parts: [Part], offset: [F64]) -> Split {
   search(parts, offset, _ => false) else panic("the offset is zero")

@@ -4,8 +4,8 @@ import ellipsoid { Axis, Ellipsoid }
 import math
 import random { Rng }
 import ./padding
-import ./samples { Points }
-import ./shapes { around, fitted, widths }
+import ./helpers/samples { Points }
+import ./helpers/shapes { around, fitted, widths }
 
 // This is about today, in nanoseconds.
 const now = 1.8e18

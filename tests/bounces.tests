@@ -3,8 +3,8 @@
 import ellipsoid
 import math
 import random { Rng }
-import ./samples { Points, is_near }
-import ./shapes { around, disc, spanned }
+import ./helpers/samples { Points, is_near }
+import ./helpers/shapes { around, disc, spanned }
 
 test "two ellipses in a tilted plane hit within that plane" {
   half_axes: Points = [[2.0, 3.0, 0.0], [-3.0, 2.0, 1.0]]

@@ -1,8 +1,8 @@
 // Pairs of shapes at rest, whose answers are known.
 
 import ellipsoid { Ellipsoid, Problem, Separation }
-import ./samples { is_near }
-import ./shapes { circle, disc, fitted, region, spanned }
+import ./helpers/samples { is_near }
+import ./helpers/shapes { circle, disc, fitted, region, spanned }
 
 // Expects an overlap in either order, and returns the point.
 fn overlap(first: Ellipsoid, second: Ellipsoid) -> List<F64> {

@@ -2,8 +2,8 @@
 
 import ellipsoid { Axis }
 import random
-import ./exact { Exact }
-import ./shapes { any_cloud, around }
+import ./helpers/exact { Exact }
+import ./helpers/shapes { any_cloud, around }
 
 // Returns limits on the factor by which the axes must grow to just reach the point. The heights are
 // exact, and the limits allow `contains` a few rounding errors in each of its sums.

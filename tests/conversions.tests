@@ -3,9 +3,9 @@
 import ellipsoid { Ellipsoid }
 import math
 import random { Rng }
-import ./balls { any_ball }
-import ./samples { Points }
-import ./shapes { edge_point, fitted, region, widths }
+import ./helpers/balls { any_ball }
+import ./helpers/samples { Points }
+import ./helpers/shapes { edge_point, fitted, region, widths }
 
 fn is_about(found: F64, expected: F64) -> Bool { found.is_near(expected, 1e-4 * expected.abs()) }
 

@@ -3,9 +3,9 @@
 import ellipsoid { Fit, Outcome }
 import math
 import random { Rng }
-import ./certificate
-import ./samples { Points }
-import ./shapes { any_cloud }
+import ./helpers/certificate
+import ./helpers/samples { Points }
+import ./helpers/shapes { any_cloud }
 
 // Checks all that must hold of any outcome.
 fn expect_sound(outcome: Outcome, points: Points, excess: F64) {

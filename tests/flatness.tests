@@ -3,8 +3,8 @@
 import ellipsoid
 import math
 import random
-import ./samples { Points }
-import ./shapes { around }
+import ./helpers/samples { Points }
+import ./helpers/shapes { around }
 
 test "a timed track keeps its width, whichever way it heads" {
   (east, north) = each((1.0, 0.0), (0.6, 0.8), (-0.8, 0.6))

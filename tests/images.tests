@@ -1,7 +1,7 @@
 import math { pi }
 import random
-import ./samples { Points }
-import ./shapes { any_cloud, around, tilted_ellipse }
+import ./helpers/samples { Points }
+import ./helpers/shapes { any_cloud, around, tilted_ellipse }
 
 test "an invertible map moves the center, and scales the volume by its determinant" {
   image = tilted_ellipse().transform([[2.0, 1.0], [0.0, -3.0]], [1.0, 2.0])

@@ -4,8 +4,8 @@
 import ellipsoid { Ellipsoid }
 import math
 import random { Rng }
-import ./balls { Ball }
-import ./samples { Points, minus }
+import ./helpers/balls { Ball }
+import ./helpers/samples { Points, minus }
 
 // Returns two balls, of any rank, around zero. They may be in the same flat or in parallel ones,
 // and either may be far narrower than the other, in some coordinates or in all.

@@ -1,8 +1,8 @@
 // Moved shapes whose answers are known.
 
 import ellipsoid { Ellipsoid }
-import ./samples { is_near }
-import ./shapes { circle, disc, fitted, region, spanned, tilted_ellipse }
+import ./helpers/samples { is_near }
+import ./helpers/shapes { circle, disc, fitted, region, spanned, tilted_ellipse }
 
 fn is_about(found: F64, expected: F64) -> Bool { found.is_near(expected, 1e-4 * expected.abs()) }
 

@@ -1,9 +1,9 @@
 // Checks that units don't change what a move does, and that a moved shape is like any other.
 
 import random { Rng }
-import ./balls { Ball, any_ball }
-import ./samples { Points }
-import ./shapes { circle, fitted, widths }
+import ./helpers/balls { Ball, any_ball }
+import ./helpers/samples { Points }
+import ./helpers/shapes { circle, fitted, widths }
 
 fn any_units(edit rng: Rng, dimension: Size) -> List<F64> {
   samples.any_units(edit rng, dimension, [0.0, 5.0, 40.0, 90.0][rng.below(4)])

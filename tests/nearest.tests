@@ -1,8 +1,8 @@
 import ellipsoid { Axis }
 import math
 import random
-import ./samples { is_near, minus }
-import ./shapes { any_cloud, around, tilted_ellipse }
+import ./helpers/samples { is_near, minus }
+import ./helpers/shapes { any_cloud, around, tilted_ellipse }
 
 expect tilted_ellipse().nearest_point([11.0, 21.0]) == [11.0, 21.0]
 expect is_near(tilted_ellipse().nearest_point([22.0, 36.0]), [16.0, 28.0], 1e-12)

@@ -3,8 +3,8 @@
 import ellipsoid { Axis, Ellipsoid }
 import math
 import random { Rng }
-import ./samples { Points }
-import ./shapes { any_cloud, around, edge_point, widths }
+import ./helpers/samples { Points }
+import ./helpers/shapes { any_cloud, around, edge_point, widths }
 import ./slips
 
 pub data AffineMap { matrix: Points, shift: List<F64> }

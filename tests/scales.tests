@@ -3,10 +3,10 @@
 import ellipsoid
 import math
 import random { Rng }
-import ./balls { Ball, any_ball }
-import ./exact { Exact }
-import ./samples { Points }
-import ./shapes { around }
+import ./helpers/balls { Ball, any_ball }
+import ./helpers/exact { Exact }
+import ./helpers/samples { Points }
+import ./helpers/shapes { around }
 
 // The ticket asks for widths that are 1e40 apart, and README.md allows 1e100.
 fn any_units(edit rng: Rng, dimension: Size) -> List<F64> {

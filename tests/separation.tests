@@ -4,9 +4,9 @@
 import ellipsoid { Axis, Ellipsoid }
 import math
 import random { Rng }
-import ./exact { Exact }
-import ./samples { Points, minus }
-import ./shapes { around }
+import ./helpers/exact { Exact }
+import ./helpers/samples { Points, minus }
+import ./helpers/shapes { around }
 
 // Returns a fit, an image or a projection, with this many coordinates and about this size.
 fn any_shape(edit rng: Rng, dimension: Size, size: F64, far: F64) -> Ellipsoid {

@@ -3,8 +3,8 @@
 import ellipsoid { Axis, Ellipsoid }
 import math
 import random { Rng }
-import ./samples { plus }
-import ./shapes { any_cloud, around, edge_point, fitted, spanned, widths }
+import ./helpers/samples { plus }
+import ./helpers/shapes { any_cloud, around, edge_point, fitted, spanned, widths }
 
 // Returns a fit, an image or a projection, in any units.
 fn any_shape(edit rng: Rng) -> Ellipsoid {

@@ -2,9 +2,9 @@
 
 import ellipsoid { Ellipsoid }
 import random { Rng }
-import ./balls { any_ball }
-import ./samples
-import ./shapes { edge_point, fitted, widths }
+import ./helpers/balls { any_ball }
+import ./helpers/samples
+import ./helpers/shapes { edge_point, fitted, widths }
 import ./slips
 
 // This is about today, in nanoseconds. Times there are 256 apart.

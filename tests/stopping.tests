@@ -2,9 +2,9 @@
 
 import ellipsoid
 import random
-import ./certificate
-import ./samples { Points }
-import ./shapes { any_cloud }
+import ./helpers/certificate
+import ./helpers/samples { Points }
+import ./helpers/shapes { any_cloud }
 
 // Rounding its center costs it up to about 1e-7 of its area.
 fn distant_cloud(seed: Int) -> Points {

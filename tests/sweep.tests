@@ -1,8 +1,8 @@
 // Moves whose answers are known.
 
 import ellipsoid { Hit, Problem, Sweep }
-import ./samples { is_near }
-import ./shapes { circle, disc, fitted, region }
+import ./helpers/samples { is_near }
+import ./helpers/shapes { circle, disc, fitted, region }
 
 // Expects a hit that's a little early at most, and returns its direction.
 fn hit_at(sweep: Sweep, share: F64) -> List<F64> {

@@ -4,8 +4,8 @@
 import ellipsoid { Ellipsoid }
 import math
 import random { Rng }
-import ./samples { Points, minus }
-import ./shapes { around, spanned }
+import ./helpers/samples { Points, minus }
+import ./helpers/shapes { around, spanned }
 
 // This is README.md's `b`, for shapes whose coordinates are alike.
 fn blur(dimension: Size, size: F64) -> F64 { 1e-14 * F64(dimension).powi(2) * size }

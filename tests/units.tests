@@ -1,7 +1,7 @@
 // Checks that the units of the coordinates don't decide the shape.
 
 import ellipsoid { Ellipsoid, Fit }
-import ./samples { Points }
+import ./helpers/samples { Points }
 
 // A year of nanosecond times has about this middle, and reaches this far to each side of it.
 const middle = 1.8e18
