@@ -1,11 +1,7 @@
 import math { pi }
 import random
 import /tests/helpers/samples
-
-fn tight(points: [List<F64>], excess: F64) -> Fit {
-  :tight(fit) = enclose(points, excess) else panic("the fit isn't tight")
-  fit
-}
+import /tests/helpers/shapes { tight }
 
 test "a triangle gets its Steiner ellipse, which inner and repeated points don't support" {
   fit = tight([[1.0, 1.0], [0.0, 0.0], [6.0, 0.0], [6.0, 0.0], [0.0, 3.0], [0.0, 0.0]], 1e-9)

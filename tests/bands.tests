@@ -3,12 +3,10 @@
 import ellipsoid { Axis, Ellipsoid }
 import math
 import random { Rng }
-import ./padding
+import ./helpers/geometry { widths }
 import ./helpers/samples { Points }
-import ./helpers/shapes { around, fitted, widths }
-
-// This is about today, in nanoseconds.
-const now = 1.8e18
+import ./helpers/shapes { around, fitted, now }
+import ./padding
 
 // As (time, set point, reading), a ramp of two seconds whose reading follows to within 1 mV.
 const ramp: Points = [

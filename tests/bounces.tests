@@ -3,7 +3,8 @@
 import ellipsoid
 import math
 import random { Rng }
-import ./helpers/samples { Points, is_near }
+import ./helpers/geometry { is_near, minus, plus, unit }
+import ./helpers/samples { Points }
 import ./helpers/shapes { around, disc, spanned }
 
 test "two ellipses in a tilted plane hit within that plane" {
@@ -17,7 +18,7 @@ test "two ellipses in a tilted plane hit within that plane" {
 // Returns points of any rank, around the center.
 fn any_points(edit rng: Rng, center: [F64]) -> Points {
   spreads = center.map(_ => [0.0, 1.0, (10.0).pow(-2.0 * rng.float())][rng.below(3)])
-  samples.tilted(edit rng, 8, spreads, 0.0).map(point => samples.plus(point, center))
+  samples.tilted(edit rng, 8, spreads, 0.0).map(point => plus(point, center))
 }
 
 fn expect_within_flat(seed: u32) {
@@ -25,10 +26,10 @@ fn expect_within_flat(seed: u32) {
   for _ in 0..5 {
     // The scene is made within the flat, and aims a point of one shape at a point of the other.
     rank = rng.between(1, 4)
-    start = samples.unit(samples.gaussian(edit rng, 1, rank)[0]).map(x => 20.0 * x)
+    start = unit(samples.gaussian(edit rng, 1, rank)[0]).map(x => 20.0 * x)
     (first, second) = (any_points(edit rng, start), any_points(edit rng, start.map(_ => 0.0)))
     stretch = [2.0, 1e6][rng.below(2)]
-    displacement = samples.minus(second[0], first[0]).map(x => stretch * x)
+    displacement = minus(second[0], first[0]).map(x => stretch * x)
     :hit(plain) = around(first).sweep(around(second), displacement) else panic("it should be a hit")
     if plain.share == 0.0 { continue }
 
@@ -46,7 +47,7 @@ fn expect_within_flat(seed: u32) {
     direction = hit.direction else panic("it should have a direction")
 
     // Each coordinate is put back on its own scale, where the flat's normals are known.
-    own = samples.unit(List.filled_by(n, i => direction[i] / units[i]))
+    own = unit(List.filled_by(n, i => direction[i] / units[i]))
     for k in rank..n { expect math.dot(own, turn.map(row => row[k])).abs() <= 1e-6 }
   }
 }

@@ -1,7 +1,7 @@
 // Pairs of shapes at rest, whose answers are known.
 
 import ellipsoid { Ellipsoid, Problem, Separation }
-import ./helpers/samples { is_near }
+import ./helpers/geometry { is_near }
 import ./helpers/shapes { circle, disc, fitted, region, spanned }
 
 // Expects an overlap in either order, and returns the point.

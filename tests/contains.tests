@@ -3,6 +3,7 @@
 import ellipsoid { Axis }
 import random
 import ./helpers/exact { Exact }
+import ./helpers/geometry { point_at }
 import ./helpers/shapes { any_cloud, around }
 
 // Returns limits on the factor by which the axes must grow to just reach the point. The heights are
@@ -24,7 +25,7 @@ test "contains agrees with exact geometry, up to rounding" (seed: u32) {
   for frame in [shape.axes, shape.normals] {
     // This aims just inside or just outside the boundary, along the flat or across it.
     scale = 1.0 + rng.normal() * (10.0).powi(-rng.below(15))
-    point = shapes.point_at(shape.center, frame, shapes.any_shares(edit rng, frame), scale)
+    point = point_at(shape.center, frame, shapes.any_shares(edit rng, frame), scale)
     (along_low, along_high) = gauge_limits(shape.axes, shape.center, point)
     (across_low, across_high) = gauge_limits(shape.normals, shape.center, point)
     if shape.contains(point) {

@@ -4,22 +4,21 @@ import ellipsoid { Ellipsoid }
 import math
 import random { Rng }
 import ./helpers/balls { any_ball }
+import ./helpers/geometry { is_about, widths }
 import ./helpers/samples { Points }
-import ./helpers/shapes { edge_point, fitted, region, widths }
-
-fn is_about(found: F64, expected: F64) -> Bool { found.is_near(expected, 1e-4 * expected.abs()) }
+import ./helpers/shapes { edge_point, fitted, region }
 
 test "a region in hertz and farads can be read in picofarads alone" {
   image = region(2.4e9, 1e-12).transform([[0.0, 1e12]], [0.0])
   (low, high) = image.extent([1.0])
-  expect image.rank() == 1 and is_about(low, 0.9) and is_about(high, 1.1)
+  expect image.rank() == 1 and is_about(low, 0.9, 1e-4) and is_about(high, 1.1, 1e-4)
   expect image.contains([1.09]) and not image.contains([1.11])
 }
 
 test "it can be read as picofarads and gigahertz from its nominal value" {
   image = region(2.4e9, 1e-12).transform([[0.0, 1e12], [1e-9, 0.0]], [-1.0, -2.4])
   expect image.rank() == 2
-  expect is_about(image.axes[0].radius, 0.1) and is_about(image.axes[1].radius, 0.01)
+  expect is_about(image.axes[0].radius, 0.1, 1e-4) and is_about(image.axes[1].radius, 0.01, 1e-4)
   expect image.contains([0.05, 0.008])
   expect not image.contains([0.07, 0.008]) and not image.contains([0.11, 0.0])
 }
@@ -32,10 +31,10 @@ test "shifting its hertz leaves its farads as they were" {
 
 test "a tilted ellipse's coordinates can be swapped, scaled and shifted at once" {
   image = shapes.tilted_ellipse().transform([[0.0, -2.0], [1.0, 0.0]], [40.0, -10.0])
-  expect is_about(image.volume(), 314.16)
+  expect is_about(image.volume(), 314.16, 1e-4)
   (direction, reach) = each(([1.0, 0.0], 17.088), ([0.0, 1.0], 7.2111))
   (low, high) = image.extent(direction)
-  expect is_about(low, -reach) and is_about(high, reach)
+  expect is_about(low, -reach, 1e-4) and is_about(high, reach, 1e-4)
   expect image.contains([-15.84, 5.94]) and not image.contains([15.84, 5.94])
 }
 

@@ -1,5 +1,6 @@
 import math { pi }
 import random
+import ./helpers/geometry { is_near }
 import ./helpers/samples { Points }
 import ./helpers/shapes { any_cloud, around, tilted_ellipse }
 
@@ -19,7 +20,7 @@ test "a singular map flattens, and a tall one embeds" {
 
 test "a map that uses one coordinate twice gives a segment along the diagonal" {
   image = tilted_ellipse().transform([[1.0, 0.0], [1.0, 0.0]], [0.0, 0.0])
-  expect image.rank() == 1 and samples.is_near(image.center, [10.0, 10.0], 1e-3)
+  expect image.rank() == 1 and is_near(image.center, [10.0, 10.0], 1e-3)
   expect image.axes[0].radius.is_near(10.198, 1e-3) and image.contains([17.0, 17.0])
   expect not image.contains([17.3, 17.3]) and not image.contains([17.0, 17.000001])
 }

@@ -5,7 +5,8 @@ import ellipsoid { Ellipsoid }
 import math
 import random { Rng }
 import ./helpers/balls { Ball }
-import ./helpers/samples { Points, minus }
+import ./helpers/geometry { is_near, minus, plus, unit }
+import ./helpers/samples { Points }
 
 // Returns two balls, of any rank, around zero. They may be in the same flat or in parallel ones,
 // and either may be far narrower than the other, in some coordinates or in all.
@@ -49,14 +50,10 @@ fn fit(ball: Ball, units: [F64]) -> Ellipsoid {
   ellipsoid.enclose(samples.rescaled(points, units), 0.0, 500).best_effort().ellipsoid
 }
 
-fn plus(a: [F64], b: [F64], factor: F64 = 1.0) -> List<F64> {
-  List.filled_by(a.size, i => a[i] + factor * b[i])
-}
-
 // Returns the ball's farthest point along a direction, as an offset from its center.
 fn tip(ball: Ball, direction: [F64]) -> List<F64> {
   reaches = List.filled_by(ball.rank, j => math.dot(ball.rows.map(row => row[j]), direction))
-  shares = samples.unit(reaches)
+  shares = unit(reaches)
   ball.rows.map(row => math.dot(row, shares))
 }
 
@@ -68,7 +65,7 @@ fn beyond(first: Ball, second: Ball, direction: [F64], gap: F64) -> Ball {
 }
 
 fn any_direction(edit rng: Rng, dimension: Size) -> List<F64> {
-  samples.unit(samples.gaussian(edit rng, 1, dimension)[0])
+  unit(samples.gaussian(edit rng, 1, dimension)[0])
 }
 
 fn expect_overlaps(seed: u32) {
@@ -115,13 +112,9 @@ test "a gap and its direction and points are the true ones" (seed: u32) {
     ones = direction.map(_ => 1.0)
     :apart(found) = fit(first, ones).contact(fit(second, ones)) else panic("they should be apart")
     expect found.gap.is_near(gap, 1e-12 * (1.0 + gap))
-    expect samples.is_near(found.direction, direction, 1e-4)
-    expect samples.is_near(found.on_first, tip(first, direction), 1e-4)
-    expect samples.is_near(
-      minus(found.on_second, found.on_first),
-      direction.map(x => gap * x),
-      1e-6,
-    )
+    expect is_near(found.direction, direction, 1e-4)
+    expect is_near(found.on_first, tip(first, direction), 1e-4)
+    expect is_near(minus(found.on_second, found.on_first), direction.map(x => gap * x), 1e-6)
   }
 }
 

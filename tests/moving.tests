@@ -2,8 +2,9 @@
 
 import random { Rng }
 import ./helpers/balls { Ball, any_ball }
+import ./helpers/geometry { widths }
 import ./helpers/samples { Points }
-import ./helpers/shapes { circle, fitted, widths }
+import ./helpers/shapes { circle, fitted }
 
 fn any_units(edit rng: Rng, dimension: Size) -> List<F64> {
   samples.any_units(edit rng, dimension, [0.0, 5.0, 40.0, 90.0][rng.below(4)])

@@ -1,7 +1,8 @@
 import ellipsoid { Axis }
 import math
 import random
-import ./helpers/samples { is_near, minus }
+import ./helpers/geometry { is_near, minus, point_at, unit }
+import ./helpers/samples
 import ./helpers/shapes { any_cloud, around, tilted_ellipse }
 
 expect tilted_ellipse().nearest_point([11.0, 21.0]) == [11.0, 21.0]
@@ -49,13 +50,13 @@ test "the nearest point is as near as README.md says, whatever the shape" (seed:
     (shape.axes.first()?.radius, shape.axes.last()?.radius) else return
 
   // Going straight out from a point of the boundary leaves it the nearest. Some are near a tip.
-  shares = samples.unit(shape.axes.map(_ => rng.normal() * (10.0).powi(-rng.below(8))))
-  foot = shapes.point_at(shape.center, shape.axes, shares, 1.0)
+  shares = unit(shape.axes.map(_ => rng.normal() * (10.0).powi(-rng.below(8))))
+  foot = point_at(shape.center, shape.axes, shares, 1.0)
   slopes = List.filled_by(shares.size, i => shares[i] * (shortest / shape.axes[i].radius))
-  outward = samples.unit(slopes + shape.normals.map(_ => rng.normal() * F64(rng.below(2))))
+  outward = unit(slopes + shape.normals.map(_ => rng.normal() * F64(rng.below(2))))
   units = (shape.axes + shape.normals).map(axis => Axis { ..axis, radius: 1.0 })
   distance = longest * (10.0).powi(rng.between(-9, 3))
-  point = shapes.point_at(foot, units, outward, distance)
+  point = point_at(foot, units, outward, distance)
 
   largest = (shape.center + point).map(x => x.abs()).max() else 0.0
   blur = 2e-16 * F64(shape.dimension()) * (largest + longest)

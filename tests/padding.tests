@@ -3,8 +3,9 @@
 import ellipsoid { Axis, Ellipsoid }
 import math
 import random { Rng }
+import ./helpers/geometry { unit, widths, worst_share }
 import ./helpers/samples { Points }
-import ./helpers/shapes { any_cloud, around, edge_point, widths }
+import ./helpers/shapes { any_cloud, around, edge_point }
 import ./slips
 
 pub data AffineMap { matrix: Points, shift: List<F64> }
@@ -129,7 +130,7 @@ test "an extent is the true one, to within rounding" (seed: u32) {
   var rng = random.new(seed)
   shape = around(any_cloud(edit rng))
   direction = samples.gaussian(edit rng, 1, shape.dimension())[0]
-  map = AffineMap { matrix: [samples.unit(direction)], shift: [0.0] }
+  map = AffineMap { matrix: [unit(direction)], shift: [0.0] }
   (middle, reach) = (math.exact_dot(map.matrix[0], shape.center), map.reach(shape.axes, [1.0]))
   (low, high) = shape.extent(direction)
   limit = 4.0 * map.allowance(shape)
@@ -169,10 +170,6 @@ pub fn AffineMap.own_allowance(self, shape: Ellipsoid, image: Ellipsoid) -> (Lis
   after = @matrix.map(row => math.dot(row, before).abs())
   share = max(worst_share(shape.axes, before), worst_share(image.axes, after))
   (after, share)
-}
-
-fn worst_share(axes: [Axis], blurs: [F64]) -> F64 {
-  axes.map(axis => math.dot(axis.direction.map(x => x.abs()), blurs) / axis.radius).max() else 0.0
 }
 
 // Returns a change of units, a projection onto some coordinates, or both at once.

@@ -2,9 +2,9 @@
 
 import ellipsoid { Ellipsoid, Hit }
 import random
-import ./helpers/samples { is_near }
-import ./separation { Scene }
+import ./helpers/geometry { is_near }
 import ./helpers/shapes { circle, spanned }
+import ./separation { Scene }
 
 fn hit_of(part: Ellipsoid, other: Ellipsoid, displacement: [F64]) -> Hit {
   :hit(hit) = part.sweep(other, displacement) else panic("it should be a hit")

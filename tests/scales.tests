@@ -6,7 +6,7 @@ import random { Rng }
 import ./helpers/balls { Ball, any_ball }
 import ./helpers/exact { Exact }
 import ./helpers/samples { Points }
-import ./helpers/shapes { around }
+import ./helpers/shapes { around, tight }
 
 // The ticket asks for widths that are 1e40 apart, and README.md allows 1e100.
 fn any_units(edit rng: Rng, dimension: Size) -> List<F64> {
@@ -18,16 +18,11 @@ fn ball_in_any_units(edit rng: Rng) -> Ball {
   ball.in_units(any_units(edit rng, ball.rows.size))
 }
 
-fn tight(points: Points) -> ellipsoid.Ellipsoid {
-  :tight(fit) = ellipsoid.enclose(points, 1e-6) else panic("the fit isn't tight")
-  fit.ellipsoid
-}
-
 test "a fit is tight, has the data's rank and passes the same points, in any units" (seed: u32) {
   var rng = random.new(seed)
   for _ in 0..10 {
     ball = ball_in_any_units(edit rng)
-    ball.expect_matches(edit rng, tight(ball.points(edit rng)))
+    ball.expect_matches(edit rng, tight(ball.points(edit rng)).ellipsoid)
   }
 }
 
@@ -89,14 +84,14 @@ test "an extent gives a coordinate's own range, in any units" (seed: u32) {
   var rng = random.new(seed)
   for _ in 0..10 {
     ball = ball_in_any_units(edit rng)
-    ball.expect_ranges(tight(ball.points(edit rng)))
+    ball.expect_ranges(tight(ball.points(edit rng)).ellipsoid)
   }
 }
 
 test "changing the units of a fit, there and back, changes nothing else" (seed: u32) {
   var rng = random.new(seed)
   for _ in 0..5 {
-    var ball = any_ball(edit rng), points = ball.points(edit rng), shape = tight(points)
+    var ball = any_ball(edit rng), points = ball.points(edit rng), shape = tight(points).ellipsoid
     units = samples.any_units(edit rng, ball.rows.size, 40.0)
     for factors in [copy units, units.map(x => 1.0 / x)] {
       shape = shape.transform(samples.diagonal(factors), factors.map(_ => 0.0))
@@ -116,7 +111,7 @@ test "a projection onto some coordinates is the fit of just those, in any units"
     points = ball.points(edit rng)
     picks = samples.any_picks(edit rng, ball.rows.size)
     zeros = picks.map(_ => 0.0)
-    shadow = tight(points).project(picks.map(row => row.map(x => 3.0 * x)))
+    shadow = tight(points).ellipsoid.project(picks.map(row => row.map(x => 3.0 * x)))
     picked = samples.mapped(points, picks, zeros)
     expect picked.all(point => shadow.contains(point)) and shadow.rank() == around(picked).rank()
     ball.picked(picks).expect_ranges(shadow)
@@ -130,7 +125,7 @@ test "a flat that slants within its margin stays flat through a change of units"
   ball = Ball { rank: 2, rows, center: [0.0, 0.0, start] }
   var rng = random.new(each(0..5))
   units = [1e10, 1e10, 1e-10]
-  image = tight(ball.points(edit rng)).transform(samples.diagonal(units), [0.0, 0.0, 0.0])
+  image = tight(ball.points(edit rng)).ellipsoid.transform(samples.diagonal(units), [0.0, 0.0, 0.0])
   ball.in_units(units).expect_ranges(image)
 }
 
@@ -140,7 +135,7 @@ test "a point that's beyond the shape along its flat is nearest to the boundary,
   var rng = random.new(seed)
   for _ in 0..10 {
     ball = ball_in_any_units(edit rng)
-    shape = tight(ball.points(edit rng))
+    shape = tight(ball.points(edit rng)).ellipsoid
     nearest = shape.nearest_point(ball.any_point(edit rng, 1.01 + rng.float()))
     squared = shape.axes.sum(axis => {
       exact.height(nearest, shape.center, axis.direction).ratio_to(Exact(axis.radius)).powi(2)

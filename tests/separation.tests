@@ -1,11 +1,12 @@
 // Checks each answer against the shapes' own `contains`, with arithmetic that never rounds. The
 // shapes may be thin, flat, distant or padded, in any units, and many all but touch.
 
-import ellipsoid { Axis, Ellipsoid }
+import ellipsoid { Ellipsoid }
 import math
 import random { Rng }
 import ./helpers/exact { Exact }
-import ./helpers/samples { Points, minus }
+import ./helpers/geometry { length, minus, point_at }
+import ./helpers/samples { Points }
 import ./helpers/shapes { around }
 
 // Returns a fit, an image or a projection, with this many coordinates and about this size.
@@ -67,7 +68,7 @@ pub fn any_scene(edit rng: Rng) -> Scene {
 
 fn any_point(edit rng: Rng, shape: Ellipsoid) -> List<F64> {
   shares = shapes.any_shares(edit rng, shape.axes)
-  shapes.point_at(shape.center, shape.axes, shares, [1.0, 1.2 * rng.float()][rng.below(2)])
+  point_at(shape.center, shape.axes, shares, [1.0, 1.2 * rng.float()][rng.below(2)])
 }
 
 // Returns a point that the shape only just contains, as far along the direction as it can find.
@@ -82,23 +83,17 @@ fn outermost(shape: Ellipsoid, direction: [F64]) -> List<F64> {
     var low = 0.0, high = 2.0
     for _ in 0..56 {
       middle = (low + high) / 2.0
-      if shape.contains(shapes.point_at(point, axes, shares, middle)) {
+      if shape.contains(point_at(point, axes, shares, middle)) {
         low = middle
       } else {
         high = middle
       }
     }
 
-    point = shapes.point_at(point, axes, shares, low)
+    point = point_at(point, axes, shares, low)
   }
 
   point
-}
-
-fn length(a: [F64]) -> F64 {
-  var total = 0.0
-  for x in a { total = total.hypot(x) }
-  total
 }
 
 // Returns how far the second shape is beyond the first along a direction.

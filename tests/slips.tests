@@ -1,10 +1,11 @@
 // Checks that a moved shape is padded enough for rounding, and by no more than README.md says.
 
-import ellipsoid { Axis, Ellipsoid }
+import ellipsoid { Ellipsoid }
 import math
 import random { Rng }
-import ./helpers/samples { plus }
-import ./helpers/shapes { any_cloud, around, edge_point, fitted, spanned, widths }
+import ./helpers/geometry { plus, widths, worst_share }
+import ./helpers/samples
+import ./helpers/shapes { any_cloud, around, edge_point, fitted, spanned }
 
 // Returns a fit, an image or a projection, in any units.
 fn any_shape(edit rng: Rng) -> Ellipsoid {
@@ -66,10 +67,6 @@ pub fn blurs(shape: Ellipsoid, moved: Ellipsoid) -> List<F64> {
   own = List.filled_by(n, i => 1e-14 * F64(n * n) * (moved.center[i].abs() + reaches[i] + 1e-300))
   floor = 1e-100 * (own.max() else 0.0)
   own.map(blur => max(blur, floor))
-}
-
-pub fn worst_share(axes: [Axis], blur: [F64]) -> F64 {
-  axes.map(axis => math.dot(axis.direction.map(x => x.abs()), blur) / axis.radius).max() else 0.0
 }
 
 pub fn expect_within_limits(shape: Ellipsoid, moved: Ellipsoid) {

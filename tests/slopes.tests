@@ -3,12 +3,10 @@
 import ellipsoid { Ellipsoid }
 import random { Rng }
 import ./helpers/balls { any_ball }
+import ./helpers/geometry { plus, widths, worst_share }
 import ./helpers/samples
-import ./helpers/shapes { edge_point, fitted, widths }
+import ./helpers/shapes { edge_point, fitted, now }
 import ./slips
-
-// This is about today, in nanoseconds. Times there are 256 apart.
-const now = 1.8e18
 
 test "a ramp that's shorter than a move's rounding keeps its range, in any unit of voltage" {
   volt = each(1.0, 300.0, 1000.0, 1e4, 1e6)
@@ -63,8 +61,7 @@ test "a move that takes all of a coordinate's digits leaves the ranges that aren
     })
 
     expect_growth(shape, displacement, 0.0)
-    expect shape.moved(displacement)
-      .contains(samples.plus(edge_point(edit rng, shape), displacement))
+    expect shape.moved(displacement).contains(plus(edge_point(edit rng, shape), displacement))
   }
 }
 
@@ -84,7 +81,7 @@ test "short of that, they grow by a few times the rounding times the slope" (see
       if displacement[i] == 0.0 { 0.0 } else { F64.epsilon() * size }
     })
 
-    share = slips.worst_share(shape.axes, rounding)
+    share = worst_share(shape.axes, rounding)
     expect_growth(shape, displacement, 4.0 * F64(before.size) * share)
   }
 }

@@ -1,7 +1,7 @@
 // Moves whose answers are known.
 
 import ellipsoid { Hit, Problem, Sweep }
-import ./helpers/samples { is_near }
+import ./helpers/geometry { is_near }
 import ./helpers/shapes { circle, disc, fitted, region }
 
 // Expects a hit that's a little early at most, and returns its direction.

@@ -4,7 +4,8 @@
 import ellipsoid { Ellipsoid }
 import math
 import random { Rng }
-import ./helpers/samples { Points, minus }
+import ./helpers/geometry { minus }
+import ./helpers/samples { Points }
 import ./helpers/shapes { around, spanned }
 
 // This is README.md's `b`, for shapes whose coordinates are alike.

@@ -3,6 +3,7 @@
 import ellipsoid { Ellipsoid }
 import math
 import random { Rng }
+import ./geometry { length, plus, unit }
 import ./samples { Points }
 
 // Coordinate i of the ball's point z is rows[i] · z + center[i]. The map is one to one.
@@ -36,15 +37,14 @@ pub fn any_ball(edit rng: Rng) -> Ball {
   }
 
   rng.shuffle(edit rows)
-  center = rows.map(row => {
+  ball = Ball { rank, rows, center: rows.map(_ => 0.0) }
+  center = List.filled_by(ball.rows.size, i => {
     rng.normal()
-      * if length(row) == 0.0 { 1.0 } else { [0.0, 1.0, 30.0][rng.below(3)] * length(row) }
+      * if ball.width(i) == 0.0 { 1.0 } else { [0.0, 1.0, 30.0][rng.below(3)] * ball.width(i) }
   })
 
-  Ball { rank, rows, center }
+  Ball { ..ball, center }
 }
-
-fn length(row: [F64]) -> F64 { math.dot(row, row).sqrt() }
 
 pub fn Ball.in_units(self, factors: [F64]) -> Ball {
   Ball {
@@ -56,7 +56,7 @@ pub fn Ball.in_units(self, factors: [F64]) -> Ball {
 }
 
 pub fn Ball.moved(self, displacement: [F64]) -> Ball {
-  Ball { ..self, center: samples.plus(@center, displacement), former: @former + [copy @center] }
+  Ball { ..self, center: plus(@center, displacement), former: @former + [copy @center] }
 }
 
 // Returns the furthest from zero that its center has been in one coordinate.
@@ -89,18 +89,19 @@ pub fn Ball.points(self, edit rng: Rng) -> Points {
 
 // Returns a point that's this many radii from the center.
 pub fn Ball.any_point(self, edit rng: Rng, radii: F64) -> List<F64> {
-  z = samples.unit(samples.gaussian(edit rng, 1, @rank)[0]).map(x => radii * x)
+  z = unit(samples.gaussian(edit rng, 1, @rank)[0]).map(x => radii * x)
   samples.mapped([z], @rows, @center)[0]
 }
 
-// Returns how far it reaches from its center in one coordinate.
-pub fn Ball.width(self, i: Size) -> F64 { length(@rows[i]) }
+// Returns how far it reaches from its center in one coordinate. `length` rounds differently, and
+// would change what a pinned seed draws.
+pub fn Ball.width(self, i: Size) -> F64 { math.dot(@rows[i], @rows[i]).sqrt() }
 
 // Returns whether coordinate i is constant, or is a multiple of another.
 fn Ball.is_tied(self, i: Size) -> Bool {
   @width(i) == 0.0
     or @rows.count(row => {
-      length(row) > 0.0 and math.dot(samples.unit(row), samples.unit(@rows[i])).abs() > 1.0 - 1e-14
+      length(row) > 0.0 and math.dot(unit(row), unit(@rows[i])).abs() > 1.0 - 1e-14
     }) > 1
 }
 

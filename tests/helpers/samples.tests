@@ -2,16 +2,12 @@
 
 import math
 import random { Rng }
+import ./geometry { unit }
 
 pub type Points = List<List<F64>>
 
 pub fn gaussian(edit rng: Rng, count: Size, dimension: Size) -> Points {
   List.filled_by(count, _ => List.filled_by(dimension, _ => rng.normal()))
-}
-
-pub fn unit(point: [F64]) -> List<F64> {
-  length = math.dot(point, point).sqrt()
-  point.map(x => x / length)
 }
 
 // Returns the rows of a random orthogonal matrix, which is a product of reflections.
@@ -98,11 +94,4 @@ pub fn any_picks(edit rng: Rng, dimension: Size) -> Points {
   rng.shuffle(edit rows)
   rows.truncate(rng.between(1, dimension))
   rows
-}
-
-pub fn plus(a: [F64], b: [F64]) -> List<F64> { List.filled_by(a.size, i => a[i] + b[i]) }
-pub fn minus(a: [F64], b: [F64]) -> List<F64> { List.filled_by(a.size, i => a[i] - b[i]) }
-
-pub fn is_near(a: [F64], b: [F64], tolerance: F64) -> Bool {
-  minus(a, b).all(x => x.abs() <= tolerance)
 }

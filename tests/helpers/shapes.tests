@@ -1,11 +1,27 @@
 // Makes ellipsoids for the tests.
 
-import ellipsoid { Axis, Ellipsoid }
+import ellipsoid { Axis, Ellipsoid, Fit }
 import random { Rng }
+import ./geometry { point_at, unit }
 import ./samples { Points }
 
+// This is about today, in nanoseconds. Times there are 256 apart.
+pub const now = 1.8e18
+
+// Returns a quick, loose fit.
 pub fn around(points: Points) -> Ellipsoid {
   ellipsoid.enclose(points, 1e-3, 50).best_effort().ellipsoid
+}
+
+pub fn fitted(points: Points, excess: F64 = 1e-9) -> Ellipsoid {
+  ellipsoid.enclose(points, excess).best_effort().ellipsoid
+}
+
+// Expects a fit that's tight and holds the points.
+pub fn tight(points: Points, excess: F64 = 1e-6) -> Fit {
+  :tight(fit) = ellipsoid.enclose(points, excess) else panic("the fit isn't tight")
+  expect points.all(point => fit.ellipsoid.contains(point))
+  fit
 }
 
 // Its center is (10, 20), and its semi-axes are (6, 8) and (-4, 3).
@@ -24,19 +40,7 @@ pub fn any_cloud(edit rng: Rng) -> Points {
 }
 
 // Returns how far along each axis, in radii, a random point on their boundary is.
-pub fn any_shares(edit rng: Rng, axes: [Axis]) -> List<F64> {
-  samples.unit(axes.map(_ => rng.normal()))
-}
-
-// Returns the point that's `scale * shares[i]` radii from the center along each axis.
-pub fn point_at(center: [F64], axes: [Axis], shares: [F64], scale: F64) -> List<F64> {
-  var offset = center.map(_ => 0.0)
-  for i, axis in axes {
-    for j, x in axis.direction { offset[j] += shares[i] * axis.radius * x }
-  }
-
-  List.filled_by(center.size, j => center[j] + scale * offset[j])
-}
+pub fn any_shares(edit rng: Rng, axes: [Axis]) -> List<F64> { unit(axes.map(_ => rng.normal())) }
 
 // Returns a point that's as far out as `contains` allows, both along the flat and across it.
 pub fn edge_point(edit rng: Rng, shape: Ellipsoid) -> List<F64> {
@@ -49,19 +53,6 @@ pub fn edge_point(edit rng: Rng, shape: Ellipsoid) -> List<F64> {
   }
 
   shape.center
-}
-
-// Returns how far some axes reach from their center in each coordinate.
-pub fn widths(axes: [Axis], dimension: Size) -> List<F64> {
-  List.filled_by(dimension, i => {
-    var total = 0.0
-    for axis in axes { total = total.hypot(axis.radius * axis.direction[i]) }
-    total
-  })
-}
-
-pub fn fitted(points: Points, excess: F64 = 1e-9) -> Ellipsoid {
-  ellipsoid.enclose(points, excess).best_effort().ellipsoid
 }
 
 // Returns the fit of the center plus and minus each half-axis.
