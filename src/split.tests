@@ -46,7 +46,7 @@ test "the moves add up to the offset, and the direction shows that none could be
   var rng = random.new(seed)
   for _ in 0..10 {
     dimension = rng.between(1, 6)
-    units = samples.any_units(edit rng, dimension, 90.0)
+    units = samples.units_within(edit rng, dimension, 90.0)
     parts = any_parts(edit rng, dimension).map(part => samples.rescaled(part, units))
     generators = parts.flat_map(part => part)
     var offset = List.filled(dimension, 0.0)

@@ -75,7 +75,7 @@ fn expect_thin_bands(seed: u32) {
   var rng = random.new(seed)
   for _ in 0..5 {
     points = any_band(edit rng)
-    units = samples.any_units(edit rng, points[0].size, [0.0, 8.0, 25.0][rng.below(3)])
+    units = samples.any_units(edit rng, points[0].size, [0.0, 8.0, 25.0])
     var shape = around(samples.rescaled(points, units))
     for _ in 0..2 {
       map = padding.any_rescaling(edit rng, shape.dimension())

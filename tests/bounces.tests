@@ -16,7 +16,7 @@ test "two ellipses in a tilted plane hit within that plane" {
 }
 
 // Returns points of any rank, around the center.
-fn any_points(edit rng: Rng, center: [F64]) -> Points {
+fn any_cloud_around(edit rng: Rng, center: [F64]) -> Points {
   spreads = center.map(_ => [0.0, 1.0, (10.0).pow(-2.0 * rng.float())][rng.below(3)])
   samples.tilted(edit rng, 8, spreads, 0.0).map(point => plus(point, center))
 }
@@ -27,14 +27,15 @@ fn expect_within_flat(seed: u32) {
     // The scene is made within the flat, and aims a point of one shape at a point of the other.
     rank = rng.between(1, 4)
     start = unit(samples.gaussian(edit rng, 1, rank)[0]).map(x => 20.0 * x)
-    (first, second) = (any_points(edit rng, start), any_points(edit rng, start.map(_ => 0.0)))
+    (first, second) =
+      (any_cloud_around(edit rng, start), any_cloud_around(edit rng, start.map(_ => 0.0)))
     stretch = [2.0, 1e6][rng.below(2)]
     displacement = minus(second[0], first[0]).map(x => stretch * x)
     :hit(plain) = around(first).sweep(around(second), displacement) else panic("it should be a hit")
     if plain.share == 0.0 { continue }
 
     n = rank + rng.between(1, 3)
-    units = samples.any_units(edit rng, n, [0.0, 5.0, 40.0][rng.below(3)])
+    units = samples.any_units(edit rng, n, [0.0, 5.0, 40.0])
     turn = samples.rotation(edit rng, n)
     matrix = List.filled_by(n, i => turn[i][..rank].map(x => x * units[i]))
     far = (10.0).powi(rng.below(4))

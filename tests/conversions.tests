@@ -44,7 +44,7 @@ data Conversion { picks: Points, factors: List<F64>, shift: List<F64> }
 // A shift may be nothing, cancel the center, or be up to about 10^digits times the width.
 fn any_conversion(edit rng: Rng, shape: Ellipsoid, digits: F64) -> Conversion {
   picks = samples.any_picks(edit rng, shape.dimension())
-  factors = samples.any_units(edit rng, picks.size, [0.0, 25.0][rng.below(2)])
+  factors = samples.any_units(edit rng, picks.size, [0.0, 25.0])
   reaches = widths(shape.axes + shape.normals, shape.dimension())
   shift = List.filled_by(picks.size, i => {
     far = rng.normal() * math.dot(picks[i], reaches) * (10.0).pow(digits * rng.float())
@@ -62,7 +62,7 @@ test "a conversion holds the points and keeps each coordinate's range, in any un
   var rng = random.new(seed)
   for _ in 0..10 {
     plain = any_ball(edit rng)
-    ball = plain.in_units(samples.any_units(edit rng, plain.center.size, 40.0))
+    ball = plain.in_units(samples.units_within(edit rng, plain.center.size, 40.0))
     points = ball.points(edit rng)
     shape = fitted(points, 1e-6)
     map = any_conversion(edit rng, shape, 2.0)
@@ -76,7 +76,7 @@ test "a conversion holds the original's edge, and has the rank of its three step
   var rng = random.new(seed)
   for _ in 0..10 {
     plain = any_ball(edit rng)
-    ball = plain.in_units(samples.any_units(edit rng, plain.center.size, 40.0))
+    ball = plain.in_units(samples.units_within(edit rng, plain.center.size, 40.0))
     shape = fitted(ball.points(edit rng), 1e-6)
     map = any_conversion(edit rng, shape, 20.0)
     image = shape.transform(map.matrix(), map.shift)

@@ -149,7 +149,7 @@ test "the support justifies the bound for irregular, thin, flat and distant data
 test "every point passes and the bound is true in any units, even beyond the limit" (seed: u32) {
   var rng = random.new(seed)
   cloud = any_cloud(edit rng)
-  units = samples.any_units(edit rng, cloud[0].size, [40.0, 130.0, 370.0][rng.below(3)])
+  units = samples.any_units(edit rng, cloud[0].size, [40.0, 130.0, 370.0])
   max_steps = if rng.chance(0.3) { rng.below(5) } else { 1000 }
   _ = sound_fit(samples.rescaled(cloud, units), (10.0).powi(-rng.below(16)), max_steps)
 }

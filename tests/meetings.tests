@@ -12,11 +12,12 @@ import ./helpers/samples { Points }
 // and either may be far narrower than the other, in some coordinates or in all.
 fn any_two(edit rng: Rng) -> (Ball, Ball) {
   dimension = rng.between(1, 5)
-  first = any_ball(edit rng, samples.rotation(edit rng, dimension), rng.between(0, dimension))
+  first =
+    any_ball_within(edit rng, samples.rotation(edit rng, dimension), rng.between(0, dimension))
   var second = if first.rank > 0 and rng.chance(0.4) {
-    any_ball(edit rng, first.rows, rng.between(0, first.rank))
+    any_ball_within(edit rng, first.rows, rng.between(0, first.rank))
   } else {
-    any_ball(edit rng, samples.rotation(edit rng, dimension), rng.between(0, dimension))
+    any_ball_within(edit rng, samples.rotation(edit rng, dimension), rng.between(0, dimension))
   }
 
   size = (10.0).powi(-rng.below(2) * rng.below(4))
@@ -25,7 +26,7 @@ fn any_two(edit rng: Rng) -> (Ball, Ball) {
 }
 
 // Returns a ball in the span of the columns, which may be a hundred times as long as it's wide.
-fn any_ball(edit rng: Rng, columns: Points, rank: Size) -> Ball {
+fn any_ball_within(edit rng: Rng, columns: Points, rank: Size) -> Ball {
   count = columns[0].size
   turn = if rng.chance(0.3) {
     samples.diagonal(List.filled(count, 1.0))
@@ -38,12 +39,8 @@ fn any_ball(edit rng: Rng, columns: Points, rank: Size) -> Ball {
   Ball { rank, rows, center: columns.map(_ => 0.0) }
 }
 
-fn any_units(edit rng: Rng, dimension: Size) -> List<F64> {
-  samples.any_units(edit rng, dimension, [0.0, 5.0, 40.0, 90.0][rng.below(4)])
-}
-
 // It allows no excess, so that the shape is the ball, up to rounding.
-fn fit(ball: Ball, units: [F64]) -> Ellipsoid {
+fn fit_in_units(ball: Ball, units: [F64]) -> Ellipsoid {
   tips =
     samples.diagonal(List.filled(ball.rank, 1.0)) + samples.diagonal(List.filled(ball.rank, -1.0))
   points = samples.mapped(tips, ball.rows, ball.center) + [copy ball.center]
@@ -74,8 +71,9 @@ fn expect_overlaps(seed: u32) {
     (first, second) = any_two(edit rng)
     radii = 1.0 - (10.0).pow(-7.0 * rng.float())
     center = minus(first.any_point(edit rng, radii), second.any_point(edit rng, radii))
-    units = any_units(edit rng, center.size)
-    expect fit(first, units).contact(fit(Ball { ..second, center }, units)) is :overlapping(_)
+    units = samples.any_units(edit rng, center.size)
+    expect fit_in_units(first, units).contact(fit_in_units(Ball { ..second, center }, units))
+      is :overlapping(_)
   }
 }
 
@@ -94,11 +92,12 @@ test "shapes that only just overlap, or only just miss, are told apart in any un
     direction = any_direction(edit rng, first.center.size)
     reach = beyond(first, second, direction, 0.0).center
     share = (10.0).pow(-7.0 * rng.float())
-    units = any_units(edit rng, direction.size)
+    units = samples.any_units(edit rng, direction.size)
     (inner, outer) = (plus(reach, reach, -share), plus(reach, reach, share))
-    expect fit(first, units).contact(fit(Ball { ..second, center: inner }, units))
+    expect fit_in_units(first, units).contact(fit_in_units(Ball { ..second, center: inner }, units))
       is :overlapping(_)
-    expect fit(first, units).contact(fit(Ball { ..second, center: outer }, units)) is :apart(_)
+    expect fit_in_units(first, units).contact(fit_in_units(Ball { ..second, center: outer }, units))
+      is :apart(_)
   }
 }
 
@@ -110,7 +109,8 @@ test "a gap and its direction and points are the true ones" (seed: u32) {
     gap = (10.0).pow(9.0 * rng.float() - 7.0)
     second = beyond(first, around_zero, direction, gap)
     ones = direction.map(_ => 1.0)
-    :apart(found) = fit(first, ones).contact(fit(second, ones)) else panic("they should be apart")
+    :apart(found) = fit_in_units(first, ones).contact(fit_in_units(second, ones))
+      else panic("they should be apart")
     expect found.gap.is_near(gap, 1e-12 * (1.0 + gap))
     expect is_near(found.direction, direction, 1e-4)
     expect is_near(found.on_first, tip(first, direction), 1e-4)
@@ -122,7 +122,7 @@ test "a gap is as sharp as the coordinates that it involves, in any units" (seed
   var rng = random.new(seed)
   for _ in 0..10 {
     (first, second) = any_two(edit rng)
-    units = any_units(edit rng, first.center.size)
+    units = samples.any_units(edit rng, first.center.size)
 
     // This direction involves each coordinate equally, on its own scale. The gap is then far under
     // the rounding of the widest.
@@ -132,7 +132,8 @@ test "a gap is as sharp as the coordinates that it involves, in any units" (seed
     gap = scale * (10.0).pow(-6.0 * rng.float())
     step = List.filled_by(units.size, i => gap * (scale * slopes[i]) / units[i])
     placed = Ball { ..second, center: plus(beyond(first, second, own, 0.0).center, step) }
-    :apart(found) = fit(first, units).contact(fit(placed, units)) else panic("they should be apart")
+    :apart(found) = fit_in_units(first, units).contact(fit_in_units(placed, units))
+      else panic("they should be apart")
     expect found.gap.is_near(gap, 1e-10 * scale)
   }
 }
@@ -142,20 +143,20 @@ test "a hit is at the true share, and a near miss is clear, in any units" (seed:
   for _ in 0..10 {
     (first, second) = any_two(edit rng)
     direction = any_direction(edit rng, first.center.size)
-    units = any_units(edit rng, direction.size)
+    units = samples.any_units(edit rng, direction.size)
     any = any_direction(edit rng, direction.size).map(x => 5.0 * x)
     across = plus(any, direction, -math.dot(any, direction))
     share = 0.01 + 0.98 * rng.float()
 
     // The first shape starts this much of the move before zero, where the two would touch.
     toward = plus(across, direction, (10.0).pow(-3.0 * rng.float()))
-    start = fit(Ball { ..first, center: toward.map(x => -share * x) }, units)
-    touching = fit(beyond(first, second, direction, 0.0), units)
+    start = fit_in_units(Ball { ..first, center: toward.map(x => -share * x) }, units)
+    touching = fit_in_units(beyond(first, second, direction, 0.0), units)
     expect start.sweep(touching, samples.rescaled([toward], units)[0]) is :hit(hit)
       and hit.share.is_near(share, 1e-7)
 
-    passing = fit(Ball { ..first, center: across.map(x => -share * x) }, units)
-    beside = fit(beyond(first, second, direction, 1e-9), units)
+    passing = fit_in_units(Ball { ..first, center: across.map(x => -share * x) }, units)
+    beside = fit_in_units(beyond(first, second, direction, 1e-9), units)
     expect passing.sweep(beside, samples.rescaled([across], units)[0]) == :clear
   }
 }

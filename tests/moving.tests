@@ -6,12 +6,8 @@ import ./helpers/geometry { widths }
 import ./helpers/samples { Points }
 import ./helpers/shapes { circle, fitted }
 
-fn any_units(edit rng: Rng, dimension: Size) -> List<F64> {
-  samples.any_units(edit rng, dimension, [0.0, 5.0, 40.0, 90.0][rng.below(4)])
-}
-
 // Each coordinate may stay, or move by up to about 10^digits times its width.
-fn any_displacement(edit rng: Rng, ball: Ball, digits: F64) -> List<F64> {
+fn any_modest_displacement(edit rng: Rng, ball: Ball, digits: F64) -> List<F64> {
   List.filled_by(ball.center.size, i => {
     size = if ball.width(i) == 0.0 { ball.center[i] } else { ball.width(i) }
     F64(rng.below(2)) * rng.normal() * size * (10.0).pow(digits * rng.float())
@@ -22,10 +18,10 @@ fn expect_like_data(seed: u32) {
   var rng = random.new(seed)
   for _ in 0..5 {
     plain = any_ball(edit rng)
-    var ball = plain.in_units(any_units(edit rng, plain.center.size))
+    var ball = plain.in_units(samples.any_units(edit rng, plain.center.size))
     var shape = fitted(ball.points(edit rng), 1e-6)
     for _ in 0..2 {
-      displacement = any_displacement(edit rng, ball, 2.0)
+      displacement = any_modest_displacement(edit rng, ball, 2.0)
       (ball, shape) = (ball.moved(displacement), shape.moved(displacement))
       ball.expect_matches(edit rng, shape)
       ball.expect_ranges(shape)
@@ -46,8 +42,8 @@ test "changing units before a move or after it gives the same shape" (seed: u32)
   for _ in 0..5 {
     ball = any_ball(edit rng)
     shape = fitted(ball.points(edit rng), 1e-6)
-    displacement = any_displacement(edit rng, ball, 2.0)
-    units = samples.any_units(edit rng, displacement.size, 40.0)
+    displacement = any_modest_displacement(edit rng, ball, 2.0)
+    units = samples.units_within(edit rng, displacement.size, 40.0)
     (matrix, zeros) = (samples.diagonal(units), units.map(_ => 0.0))
     expected = ball.moved(displacement).in_units(units)
     before = shape.transform(matrix, zeros).moved(samples.rescaled([displacement], units)[0])
@@ -64,7 +60,7 @@ test "a move that costs digits pads each coordinate alike in any units" (seed: u
   half_axes = samples.rotation(edit rng, n).map(row => row.map(x => x * (1.0 + rng.float())))
   points = half_axes + half_axes.map(half => half.map(x => -x))
   displacement = List.filled_by(n, _ => F64(rng.below(2)) * (10.0).pow(10.0 + 15.0 * rng.float()))
-  units = any_units(edit rng, n)
+  units = samples.any_units(edit rng, n)
   plain = fitted(points).moved(displacement)
   other = fitted(samples.rescaled(points, units)).moved(samples.rescaled([displacement], units)[0])
   for i, width in widths(plain.axes, n) {
@@ -75,8 +71,8 @@ test "a move that costs digits pads each coordinate alike in any units" (seed: u
 test "a moved shape has nearest points, and overlaps one that shares an inner point" (seed: u32) {
   var rng = random.new(seed)
   plain = any_ball(edit rng)
-  ball = plain.in_units(any_units(edit rng, plain.center.size))
-  displacement = any_displacement(edit rng, ball, 4.0)
+  ball = plain.in_units(samples.any_units(edit rng, plain.center.size))
+  displacement = any_modest_displacement(edit rng, ball, 4.0)
   (there, shape) = (ball.moved(displacement), fitted(ball.points(edit rng)).moved(displacement))
   inner = there.any_point(edit rng, 0.9)
   expect shape.nearest_point(inner) == inner

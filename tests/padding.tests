@@ -80,7 +80,7 @@ test "a round ellipse with one large coordinate grows only by that coordinate's 
   expect 1.0 <= long <= 1.01 and 1.0 <= short <= 1.01
 }
 
-fn expect_little_padding(seed: u32) {
+fn expect_images_within_limits(seed: u32) {
   var rng = random.new(seed)
   var shape = around(any_cloud(edit rng))
   for _ in 0..3 {
@@ -119,11 +119,11 @@ fn expect_little_padding(seed: u32) {
 }
 
 test "an image is the true one, with no more padding than README.md allows" (seed: u32) {
-  expect_little_padding(seed)
+  expect_images_within_limits(seed)
 }
 
 test "a rescaled image's long axis doesn't lean along a far shorter one" {
-  expect_little_padding(1749644998)
+  expect_images_within_limits(1749644998)
 }
 
 test "an extent is the true one, to within rounding" (seed: u32) {
@@ -175,11 +175,11 @@ pub fn AffineMap.own_allowance(self, shape: Ellipsoid, image: Ellipsoid) -> (Lis
 // Returns a change of units, a projection onto some coordinates, or both at once.
 pub fn any_rescaling(edit rng: Rng, dimension: Size) -> AffineMap {
   matrix = match rng.below(3) {
-    0 => samples.diagonal(samples.any_units(edit rng, dimension, 25.0))
+    0 => samples.diagonal(samples.units_within(edit rng, dimension, 25.0))
     1 => samples.any_picks(edit rng, dimension)
     else => samples.rescaled(
       samples.any_picks(edit rng, dimension),
-      samples.any_units(edit rng, dimension, 25.0),
+      samples.units_within(edit rng, dimension, 25.0),
     )
   }
 
@@ -192,7 +192,7 @@ test "a rescaled image holds the original's edge, and pads each coordinate as RE
   var rng = random.new(seed)
   for _ in 0..5 {
     cloud = any_cloud(edit rng)
-    var shape = around(samples.rescaled(cloud, samples.any_units(edit rng, cloud[0].size, 25.0)))
+    var shape = around(samples.rescaled(cloud, samples.units_within(edit rng, cloud[0].size, 25.0)))
     for _ in 0..2 {
       map = any_rescaling(edit rng, shape.dimension())
       image = shape.transform(map.matrix, map.shift)

@@ -8,14 +8,9 @@ import ./helpers/exact { Exact }
 import ./helpers/samples { Points }
 import ./helpers/shapes { around, tight }
 
-// The ticket asks for widths that are 1e40 apart, and README.md allows 1e100.
-fn any_units(edit rng: Rng, dimension: Size) -> List<F64> {
-  samples.any_units(edit rng, dimension, [5.0, 40.0, 90.0][rng.below(3)])
-}
-
 fn ball_in_any_units(edit rng: Rng) -> Ball {
   ball = any_ball(edit rng)
-  ball.in_units(any_units(edit rng, ball.rows.size))
+  ball.in_units(samples.any_units(edit rng, ball.rows.size, [5.0, 40.0, 90.0]))
 }
 
 test "a fit is tight, has the data's rank and passes the same points, in any units" (seed: u32) {
@@ -48,7 +43,7 @@ test "thin and flat data keeps its rank in any units, beside coordinates with fe
       for edit point in points { point.push(start + math.dot(slopes, point[..slopes.size])) }
     }
 
-    shape = around(samples.rescaled(points, samples.any_units(edit rng, points[0].size, 40.0)))
+    shape = around(samples.rescaled(points, samples.units_within(edit rng, points[0].size, 40.0)))
     expect shape.rank() == spreads.count(spread => spread > 0.0)
   }
 }
@@ -60,7 +55,9 @@ test "points that lean keep their rank in any units, and a narrow coordinate bes
   rank = rng.between(2, 20)
   simplex = samples.leaning_simplex(rank, (10.0).pow(-1.0 - 5.0 * rng.float()))
   var points = samples.embedded(edit rng, simplex + [samples.point_beside(simplex)], rank + 1, 0.0)
-  expect around(samples.rescaled(points, any_units(edit rng, rank + 1))).rank() == rank
+  expect around(samples.rescaled(points, samples.any_units(edit rng, rank + 1, [5.0, 40.0, 90.0])))
+      .rank()
+    == rank
 
   for edit point in points { point.push(1e-30 * rng.float()) }
   :tight(fit) = ellipsoid.enclose(points, 0.01) else panic("the fit isn't tight")
@@ -72,7 +69,7 @@ test "a point may stray from a flat only by the rounding of the coordinates invo
   var rng = random.new(seed)
   cloud = shapes.any_cloud(edit rng)
   dimension = cloud[0].size
-  points = samples.rescaled(cloud, samples.any_units(edit rng, dimension, 40.0))
+  points = samples.rescaled(cloud, samples.units_within(edit rng, dimension, 40.0))
   largest = List.filled_by(dimension, i => points.map(point => point[i].abs()).max() else 0.0)
   for normal in around(points).normals {
     involved = math.dot(normal.direction.map(x => x.abs()), largest)
@@ -92,7 +89,7 @@ test "changing the units of a fit, there and back, changes nothing else" (seed: 
   var rng = random.new(seed)
   for _ in 0..5 {
     var ball = any_ball(edit rng), points = ball.points(edit rng), shape = tight(points).ellipsoid
-    units = samples.any_units(edit rng, ball.rows.size, 40.0)
+    units = samples.units_within(edit rng, ball.rows.size, 40.0)
     for factors in [copy units, units.map(x => 1.0 / x)] {
       shape = shape.transform(samples.diagonal(factors), factors.map(_ => 0.0))
       ball = ball.in_units(factors)

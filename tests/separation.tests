@@ -10,7 +10,7 @@ import ./helpers/samples { Points }
 import ./helpers/shapes { around }
 
 // Returns a fit, an image or a projection, with this many coordinates and about this size.
-fn any_shape(edit rng: Rng, dimension: Size, size: F64, far: F64) -> Ellipsoid {
+fn any_shape_of_size(edit rng: Rng, dimension: Size, size: F64, far: F64) -> Ellipsoid {
   kind = rng.below(4)
   spreads = List.filled_by(
     dimension + Int(kind == 0),
@@ -40,12 +40,12 @@ pub fn any_scene(edit rng: Rng) -> Scene {
   size = (10.0).powi(rng.between(-200, 200))
   far = size * (10.0).powi(rng.below(2) * rng.below(15))
   other_size = size * (10.0).powi(-rng.below(2) * rng.below(20))
-  var first = any_shape(edit rng, dimension, size, far)
-  var second = any_shape(edit rng, dimension, other_size, other_size)
+  var first = any_shape_of_size(edit rng, dimension, size, far)
+  var second = any_shape_of_size(edit rng, dimension, other_size, other_size)
   if rng.chance(0.5) { swap(edit first, edit second) }
 
   // The move aims at some point of the second shape, or just beside it.
-  (start, end) = (any_point(edit rng, first), any_point(edit rng, second))
+  (start, end) = (any_point_near(edit rng, first), any_point_near(edit rng, second))
   stretch = [1.0, 2.0, 1e9][rng.below(3)]
   var displacement = minus(end, start).map(x => stretch * x)
 
@@ -57,7 +57,7 @@ pub fn any_scene(edit rng: Rng) -> Scene {
 
   if rng.chance(0.5) { return Scene { first, second, displacement } }
 
-  units = samples.any_units(edit rng, dimension, 90.0)
+  units = samples.units_within(edit rng, dimension, 90.0)
   (matrix, zeros) = (samples.diagonal(units), units.map(_ => 0.0))
   Scene {
     first: first.transform(matrix, zeros),
@@ -66,7 +66,7 @@ pub fn any_scene(edit rng: Rng) -> Scene {
   }
 }
 
-fn any_point(edit rng: Rng, shape: Ellipsoid) -> List<F64> {
+fn any_point_near(edit rng: Rng, shape: Ellipsoid) -> List<F64> {
   shares = shapes.any_shares(edit rng, shape.axes)
   point_at(shape.center, shape.axes, shares, [1.0, 1.2 * rng.float()][rng.below(2)])
 }

@@ -8,10 +8,10 @@ import ./helpers/samples
 import ./helpers/shapes { any_cloud, around, edge_point, fitted, spanned }
 
 // Returns a fit, an image or a projection, in any units.
-fn any_shape(edit rng: Rng) -> Ellipsoid {
+fn any_fit_or_image(edit rng: Rng) -> Ellipsoid {
   cloud = any_cloud(edit rng)
   n = cloud[0].size
-  units = samples.any_units(edit rng, n, [0.0, 5.0, 40.0][rng.below(3)])
+  units = samples.any_units(edit rng, n, [0.0, 5.0, 40.0])
   shape = around(samples.rescaled(cloud, units))
   match rng.below(6) {
     0 => shape.transform(samples.rotation(edit rng, n), units.map(_ => 0.0))
@@ -34,7 +34,7 @@ fn any_displacement(edit rng: Rng, shape: Ellipsoid) -> List<F64> {
 fn expect_held(seed: u32) {
   var rng = random.new(seed)
   for _ in 0..5 {
-    var shape = any_shape(edit rng)
+    var shape = any_fit_or_image(edit rng)
     for _ in 0..3 {
       displacement = any_displacement(edit rng, shape)
       moved = shape.moved(displacement)
@@ -108,10 +108,10 @@ pub fn expect_within_limits(shape: Ellipsoid, moved: Ellipsoid) {
   }
 }
 
-fn expect_little_padding(seed: u32) {
+fn expect_moves_within_limits(seed: u32) {
   var rng = random.new(seed)
   for _ in 0..5 {
-    var shape = any_shape(edit rng)
+    var shape = any_fit_or_image(edit rng)
     for _ in 0..3 {
       moved = shape.moved(any_displacement(edit rng, shape))
       expect_within_limits(shape, moved)
@@ -121,20 +121,20 @@ fn expect_little_padding(seed: u32) {
 }
 
 test "a move pads each radius and each coordinate by no more than README.md says" (seed: u32) {
-  expect_little_padding(seed)
+  expect_moves_within_limits(seed)
 }
 
 test "a normal that gets far thicker doesn't lean along the axes or the other normals" {
-  expect_little_padding(each(3, 667, 4931, 8413, 9099, 357883))
+  expect_moves_within_limits(each(3, 667, 4931, 8413, 9099, 357883))
 }
 
 test "a flat that's chosen anew holds the edge, and keeps a narrow coordinate's range" {
   expect_held(146816)
-  expect_little_padding(each(198535, 216887, 258660))
+  expect_moves_within_limits(each(198535, 216887, 258660))
 }
 
 test "a flat that's turned from a lost coordinate gets only a little shorter or thicker" {
-  expect_little_padding(each(1287691839, 317961735, 1201145, 6734254))
+  expect_moves_within_limits(each(1287691839, 317961735, 1201145, 6734254))
 }
 
 test "a move that takes all of one coordinate's digits leaves the other's range" {
@@ -172,7 +172,7 @@ test "a thousand moves leave a tilted flat thin" {
 
 fn expect_usable(seed: u32) {
   var rng = random.new(seed)
-  shape = any_shape(edit rng)
+  shape = any_fit_or_image(edit rng)
   displacement = any_displacement(edit rng, shape)
   moved = shape.moved(displacement)
   point = plus(edge_point(edit rng, shape), displacement)

@@ -19,7 +19,7 @@ test "a ramp that's shorter than a move's rounding keeps its range, in any unit 
 }
 
 // Returns a shape of any rank, in any units. Its flat may slope along all coordinates or just some.
-fn any_shape(edit rng: Rng) -> Ellipsoid {
+fn any_sloping_shape(edit rng: Rng) -> Ellipsoid {
   n = rng.between(2, 6)
   points = if rng.chance(0.5) {
     any_ball(edit rng).points(edit rng)
@@ -27,7 +27,7 @@ fn any_shape(edit rng: Rng) -> Ellipsoid {
     samples.tilted(edit rng, 12, samples.flat_spreads(n, rng.between(1, n)), 3.0)
   }
 
-  units = samples.any_units(edit rng, points[0].size, [0.0, 8.0, 40.0][rng.below(3)])
+  units = samples.any_units(edit rng, points[0].size, [0.0, 8.0, 40.0])
   shapes.around(samples.rescaled(points, units))
 }
 
@@ -51,7 +51,7 @@ test "a move that takes all of a coordinate's digits leaves the ranges that aren
 ) {
   var rng = random.new(seed)
   for _ in 0..10 {
-    shape = any_shape(edit rng)
+    shape = any_sloping_shape(edit rng)
 
     // Each coordinate stays, moves a little, or moves so far that it's rounded by half its reach or
     // more.
@@ -68,7 +68,7 @@ test "a move that takes all of a coordinate's digits leaves the ranges that aren
 test "short of that, they grow by a few times the rounding times the slope" (seed: u32) {
   var rng = random.new(seed)
   for _ in 0..10 {
-    shape = any_shape(edit rng)
+    shape = any_sloping_shape(edit rng)
     before = reaches(shape)
     displacement = before.map(width => {
       F64(rng.below(2)) * width / F64.epsilon()

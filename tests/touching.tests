@@ -42,7 +42,7 @@ test "overlaps, gaps and hits of tilted shapes are as sharp as their blur" (seed
 }
 
 // Returns a cloud that may be round, thin or flat, and far narrower in some coordinates.
-fn any_cloud(edit rng: Rng, dimension: Size) -> Points {
+fn any_uneven_cloud(edit rng: Rng, dimension: Size) -> Points {
   spreads =
     List.filled_by(dimension, _ => [1.0, (10.0).pow(-17.0 * rng.float()), 0.0][rng.below(3)])
   cloud = samples.tilted(edit rng, rng.between(1, 10), spreads, 0.0)
@@ -54,7 +54,7 @@ fn any_cloud(edit rng: Rng, dimension: Size) -> Points {
 
 // Returns a fit or an image of a cloud, moved so that the mean of its points is at `place`.
 fn through(edit rng: Rng, place: [F64], units: [F64]) -> Ellipsoid {
-  cloud = any_cloud(edit rng, place.size)
+  cloud = any_uneven_cloud(edit rng, place.size)
   weights = cloud.map(_ => rng.float())
   mean =
     List.filled_by(place.size, i => math.dot(cloud.map(point => point[i]), weights) / weights.sum())
@@ -80,7 +80,7 @@ fn expect_deep_overlaps(seed: u32) {
       rng.between(1, 5),
       _ => rng.normal() * F64(rng.below(2)) * (10.0).powi(rng.between(-9, 12)),
     )
-    units = samples.any_units(edit rng, place.size, [0.0, 40.0][rng.below(2)])
+    units = samples.any_units(edit rng, place.size, [0.0, 40.0])
     (first, second) = (through(edit rng, place, units), through(edit rng, place, units))
     point = samples.rescaled([copy place], units)[0]
     if is_deep(first, point) and is_deep(second, point) {

@@ -76,11 +76,21 @@ pub fn diagonal(factors: [F64]) -> Points {
 }
 
 // Returns a factor for each coordinate. They're up to about 10^digits apart, and some are alike.
-pub fn any_units(edit rng: Rng, dimension: Size, digits: F64) -> List<F64> {
+pub fn units_within(edit rng: Rng, dimension: Size, digits: F64) -> List<F64> {
   sizes = List.filled_by(rng.between(2, 4), _ => (10.0).pow(digits * (rng.float() - 0.5)))
   List.filled_by(dimension, _ => {
     sizes[rng.below(sizes.size)] * (1.0 + rng.float()) * [-1.0, 1.0][rng.below(2)]
   })
+}
+
+// Picks one of these numbers of digits, and returns units that are within it. The default goes from
+// units that are alike to nearly the 1e100 that README.md allows.
+pub fn any_units(
+  edit rng: Rng,
+  dimension: Size,
+  digits: [F64] = [0.0, 5.0, 40.0, 90.0],
+) -> List<F64> {
+  units_within(edit rng, dimension, digits[rng.below(digits.size)])
 }
 
 // Multiplies each coordinate by its own factor.
