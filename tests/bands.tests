@@ -4,9 +4,10 @@ import ellipsoid { Axis, Ellipsoid }
 import math
 import random { Rng }
 import ./helpers/geometry { widths }
+import ./helpers/limits
+import ./helpers/maps { AffineMap, any_rescaling }
 import ./helpers/samples { Points }
 import ./helpers/shapes { around, fitted, now }
-import ./padding
 
 // As (time, set point, reading), a ramp of two seconds whose reading follows to within 1 mV.
 const ramp: Points = [
@@ -78,14 +79,14 @@ fn expect_thin_bands(seed: u32) {
     units = samples.any_units(edit rng, points[0].size, [0.0, 8.0, 25.0])
     var shape = around(samples.rescaled(points, units))
     for _ in 0..2 {
-      map = padding.any_rescaling(edit rng, shape.dimension())
+      map = any_rescaling(edit rng, shape.dimension())
       image = shape.transform(map.matrix, map.shift)
-      (blurs, share) = map.own_allowance(shape, image)
+      (blurs, share) = limits.scale_limits(map, shape, image)
       for normal in image.normals {
         expect normal.radius <= math.dot(normal.direction.map(x => x.abs()), blurs)
       }
 
-      same = padding.AffineMap { matrix: samples.diagonal(blurs.map(_ => 1.0)), shift: map.shift }
+      same = AffineMap { matrix: samples.diagonal(blurs.map(_ => 1.0)), shift: map.shift }
       for direction in (image.axes + image.normals).map(axis => axis.direction) + same.matrix {
         rounding =
           math.dot(direction.map(x => x.abs()), blurs) + 8.0 * same.reach(image.normals, direction)

@@ -1,11 +1,10 @@
 // Changes of unit that also drop, reorder or shift a coordinate.
 
-import ellipsoid { Ellipsoid }
-import math
-import random { Rng }
+import random
 import ./helpers/balls { any_ball }
-import ./helpers/geometry { is_about, widths }
-import ./helpers/samples { Points }
+import ./helpers/geometry { is_about }
+import ./helpers/maps { any_conversion }
+import ./helpers/samples
 import ./helpers/shapes { edge_point, fitted, region }
 
 test "a region in hertz and farads can be read in picofarads alone" {
@@ -38,26 +37,6 @@ test "a tilted ellipse's coordinates can be swapped, scaled and shifted at once"
   expect image.contains([-15.84, 5.94]) and not image.contains([15.84, 5.94])
 }
 
-// Each new coordinate is a different old one, times its factor, plus its shift.
-data Conversion { picks: Points, factors: List<F64>, shift: List<F64> }
-
-// A shift may be nothing, cancel the center, or be up to about 10^digits times the width.
-fn any_conversion(edit rng: Rng, shape: Ellipsoid, digits: F64) -> Conversion {
-  picks = samples.any_picks(edit rng, shape.dimension())
-  factors = samples.any_units(edit rng, picks.size, [0.0, 25.0])
-  reaches = widths(shape.axes + shape.normals, shape.dimension())
-  shift = List.filled_by(picks.size, i => {
-    far = rng.normal() * math.dot(picks[i], reaches) * (10.0).pow(digits * rng.float())
-    factors[i] * [0.0, -math.dot(picks[i], shape.center), far][rng.below(3)]
-  })
-
-  Conversion { picks, factors, shift }
-}
-
-fn Conversion.matrix(self) -> Points {
-  List.filled_by(@picks.size, i => @picks[i].map(x => x * @factors[i]))
-}
-
 test "a conversion holds the points and keeps each coordinate's range, in any units" (seed: u32) {
   var rng = random.new(seed)
   for _ in 0..10 {
@@ -65,10 +44,12 @@ test "a conversion holds the points and keeps each coordinate's range, in any un
     ball = plain.in_units(samples.units_within(edit rng, plain.center.size, 40.0))
     points = ball.points(edit rng)
     shape = fitted(points, 1e-6)
-    map = any_conversion(edit rng, shape, 2.0)
-    image = shape.transform(map.matrix(), map.shift)
-    expect samples.mapped(points, map.matrix(), map.shift).all(point => image.contains(point))
-    ball.picked(map.picks).in_units(map.factors).moved(map.shift).expect_ranges(image)
+    picks = samples.any_picks(edit rng, shape.dimension())
+    factors = samples.any_units(edit rng, picks.size, [0.0, 25.0])
+    map = any_conversion(edit rng, shape, picks, factors, 2.0)
+    image = shape.transform(map.matrix, map.shift)
+    expect samples.mapped(points, map.matrix, map.shift).all(point => image.contains(point))
+    ball.picked(picks).in_units(factors).moved(map.shift).expect_ranges(image)
   }
 }
 
@@ -78,13 +59,14 @@ test "a conversion holds the original's edge, and has the rank of its three step
     plain = any_ball(edit rng)
     ball = plain.in_units(samples.units_within(edit rng, plain.center.size, 40.0))
     shape = fitted(ball.points(edit rng), 1e-6)
-    map = any_conversion(edit rng, shape, 20.0)
-    image = shape.transform(map.matrix(), map.shift)
+    picks = samples.any_picks(edit rng, shape.dimension())
+    factors = samples.any_units(edit rng, picks.size, [0.0, 25.0])
+    map = any_conversion(edit rng, shape, picks, factors, 20.0)
+    image = shape.transform(map.matrix, map.shift)
     edge = List.filled_by(10, _ => edge_point(edit rng, shape))
-    expect samples.mapped(edge, map.matrix(), map.shift).all(point => image.contains(point))
+    expect samples.mapped(edge, map.matrix, map.shift).all(point => image.contains(point))
 
-    scaled =
-      shape.project(map.picks).transform(samples.diagonal(map.factors), map.shift.map(_ => 0.0))
+    scaled = shape.project(picks).transform(samples.diagonal(factors), map.shift.map(_ => 0.0))
     expect image.rank() == scaled.moved(map.shift).rank()
   }
 }

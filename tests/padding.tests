@@ -1,66 +1,12 @@
 // Checks that an image is padded enough for rounding, and by no more than README.md says.
 
-import ellipsoid { Axis, Ellipsoid }
 import math
-import random { Rng }
-import ./helpers/geometry { unit, widths, worst_share }
+import random
+import ./helpers/geometry { unit, widths }
+import ./helpers/limits
+import ./helpers/maps { AffineMap, any_map, any_rescaling }
 import ./helpers/samples { Points }
 import ./helpers/shapes { any_cloud, around, edge_point }
-import ./slips
-
-pub data AffineMap { matrix: Points, shift: List<F64> }
-
-// Returns a map that may leave coordinates apart, stretch them unevenly, or cancel the center.
-fn any_map(edit rng: Rng, shape: Ellipsoid) -> AffineMap {
-  is_diagonal = rng.chance(0.3)
-  matrix = List.filled_by(rng.between(1, 5), i => {
-    scale = if rng.chance(0.7) { 1.0 } else { (10.0).powi(rng.between(-17, 17)) }
-    List.filled_by(shape.dimension(), j => if is_diagonal and i != j {
-      0.0
-    } else {
-      scale * rng.normal()
-    })
-  })
-
-  far = longest_radius(shape) * (10.0).powi(rng.below(16))
-  shift = matrix.map(row => [0.0, far, -math.dot(row, shape.center)][rng.below(3)])
-  AffineMap { matrix, shift }
-}
-
-// Returns whether each new coordinate comes from a different old one.
-fn AffineMap.keeps_scales(self) -> Bool {
-  @matrix.all(row => row.count(x => x != 0.0) == 1)
-    and every j in 0..@matrix[0].size { @matrix.count(row => row[j] != 0.0) <= 1 }
-}
-
-fn longest_radius(shape: Ellipsoid) -> F64 {
-  (shape.axes + shape.normals).map(axis => axis.radius).max() else 0.0
-}
-
-// Returns how far the unpadded image of some axes reaches from its center along a unit vector.
-pub fn AffineMap.reach(self, axes: [Axis], direction: [F64]) -> F64 {
-  var total = 0.0
-  for axis in axes {
-    mapped = @matrix.map(row => math.exact_dot(row, axis.direction))
-    total = total.hypot(axis.radius * math.exact_dot(mapped, direction))
-  }
-
-  total
-}
-
-// This is README.md's `e`.
-fn AffineMap.allowance(self, shape: Ellipsoid) -> F64 {
-  sizes = shape.center.map(x => x.abs() + longest_radius(shape))
-  var largest = 0.0, stretch = 0.0
-  for i, row in @matrix {
-    largest = max(largest, math.dot(row.map(x => x.abs()), sizes) + @shift[i].abs())
-    for x in row { stretch = stretch.hypot(x) }
-  }
-
-  (m, n) = (F64(@matrix.size), F64(shape.dimension()))
-  thickness = shape.normals.map(normal => normal.radius).max() else 0.0
-  m * (2e-15 * (m + n) * largest + stretch * thickness)
-}
 
 // Returns the factor by which the identity map lengthens each axis of an upright ellipse. With the
 // slightest shear, it's padded as any map that mixes coordinates is.
@@ -94,14 +40,14 @@ fn expect_images_within_limits(seed: u32) {
     }
 
     image = shape.transform(map.matrix, map.shift)
-    allowance = map.allowance(shape)
+    allowance = limits.mix_blur(map, shape)
     center = samples.mapped([copy shape.center], map.matrix, map.shift)[0]
     for i, x in center { expect image.center[i].is_near(x, allowance) }
 
     radii = image.axes.map(axis => map.reach(shape.axes, axis.direction))
     (shortest, longest) = (radii.min() else 0.0, radii.max() else 0.0)
     thin_below = allowance.sqrt() * longest.sqrt()
-    share = if map.keeps_scales() { map.own_allowance(shape, image).1 } else { 0.0 }
+    share = if map.keeps_scales() { limits.scale_limits(map, shape, image).1 } else { 0.0 }
     for i, radius in radii {
       limit = if shortest < thin_below {
         1.5 * allowance + thin_below
@@ -114,7 +60,7 @@ fn expect_images_within_limits(seed: u32) {
 
     expect image.normals.all(normal => normal.radius <= 4.0 * allowance)
     shape = shape.transform(whole.matrix, whole.shift)
-    if whole.keeps_scales() { slips.expect_within_limits(image, shape) }
+    if whole.keeps_scales() { limits.expect_move_within_limits(image, shape) }
   }
 }
 
@@ -133,7 +79,7 @@ test "an extent is the true one, to within rounding" (seed: u32) {
   map = AffineMap { matrix: [unit(direction)], shift: [0.0] }
   (middle, reach) = (math.exact_dot(map.matrix[0], shape.center), map.reach(shape.axes, [1.0]))
   (low, high) = shape.extent(direction)
-  limit = 4.0 * map.allowance(shape)
+  limit = 4.0 * limits.mix_blur(map, shape)
   expect middle - reach - limit <= low <= middle - reach
   expect middle + reach <= high <= middle + reach + limit
 }
@@ -159,33 +105,6 @@ test "a needle through zero that's seen end on holds its points, though their te
   expect samples.mapped(points, matrix, [0.0]).all(point => image.contains(point))
 }
 
-// These are README.md's `b` for each coordinate of an image that keeps its scales, and its `s`.
-pub fn AffineMap.own_allowance(self, shape: Ellipsoid, image: Ellipsoid) -> (List<F64>, F64) {
-  n = shape.dimension()
-  (along, across) = (widths(shape.axes, n), widths(shape.normals, n))
-  before = List.filled_by(n, i => {
-    1e-14 * F64(n * n) * (shape.center[i].abs() + along[i]) + 4.0 * F64(n) * across[i]
-  })
-
-  after = @matrix.map(row => math.dot(row, before).abs())
-  share = max(worst_share(shape.axes, before), worst_share(image.axes, after))
-  (after, share)
-}
-
-// Returns a change of units, a projection onto some coordinates, or both at once.
-pub fn any_rescaling(edit rng: Rng, dimension: Size) -> AffineMap {
-  matrix = match rng.below(3) {
-    0 => samples.diagonal(samples.units_within(edit rng, dimension, 25.0))
-    1 => samples.any_picks(edit rng, dimension)
-    else => samples.rescaled(
-      samples.any_picks(edit rng, dimension),
-      samples.units_within(edit rng, dimension, 25.0),
-    )
-  }
-
-  AffineMap { shift: matrix.map(_ => 0.0), matrix }
-}
-
 test "a rescaled image holds the original's edge, and pads each coordinate as README.md says" (
   seed: u32,
 ) {
@@ -200,7 +119,7 @@ test "a rescaled image holds the original's edge, and pads each coordinate as RE
       expect samples.mapped(points, map.matrix, map.shift).all(point => image.contains(point))
       expect image.rank() <= shape.rank()
 
-      (blurs, share) = map.own_allowance(shape, image)
+      (blurs, share) = limits.scale_limits(map, shape, image)
       (along, across) = (widths(image.axes, blurs.size), widths(image.normals, blurs.size))
       for i, row in map.matrix {
         width = math.dot(row, widths(shape.axes, row.size)).abs()

@@ -3,8 +3,8 @@
 import ellipsoid { Ellipsoid, Hit }
 import random
 import ./helpers/geometry { is_near }
+import ./helpers/scenes { Scene, any_scene }
 import ./helpers/shapes { circle, spanned }
-import ./separation { Scene }
 
 fn hit_of(part: Ellipsoid, other: Ellipsoid, displacement: [F64]) -> Hit {
   :hit(hit) = part.sweep(other, displacement) else panic("it should be a hit")
@@ -34,7 +34,7 @@ test "a circle that's moved to its hit is just apart, however often it's pushed 
 fn expect_free_parts(seed: u32) {
   var rng = random.new(seed)
   for _ in 0..5 {
-    Scene { first, second, displacement } = separation.any_scene(edit rng)
+    Scene { first, second, displacement } = any_scene(edit rng)
     var part = first
     for _ in 0..2 {
       :hit(hit) = part.sweep(second, displacement) else break

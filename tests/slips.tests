@@ -1,9 +1,9 @@
 // Checks that a moved shape is padded enough for rounding, and by no more than README.md says.
 
 import ellipsoid { Ellipsoid }
-import math
 import random { Rng }
-import ./helpers/geometry { plus, widths, worst_share }
+import ./helpers/geometry { plus, widths }
+import ./helpers/limits
 import ./helpers/samples
 import ./helpers/shapes { any_cloud, around, edge_point, fitted, spanned }
 
@@ -60,61 +60,13 @@ test "a huge slip can turn the normals far, and they still hold the edge" {
   expect_held(each(941, 945, 967))
 }
 
-// Returns README.md's `b` for each coordinate.
-pub fn blurs(shape: Ellipsoid, moved: Ellipsoid) -> List<F64> {
-  n = shape.dimension()
-  reaches = widths(shape.axes + shape.normals, n)
-  own = List.filled_by(n, i => 1e-14 * F64(n * n) * (moved.center[i].abs() + reaches[i] + 1e-300))
-  floor = 1e-100 * (own.max() else 0.0)
-  own.map(blur => max(blur, floor))
-}
-
-pub fn expect_within_limits(shape: Ellipsoid, moved: Ellipsoid) {
-  (n, blur) = (shape.dimension(), blurs(shape, moved))
-  (before, after) = (widths(shape.axes + shape.normals, n), widths(moved.axes + moved.normals, n))
-  share = worst_share(shape.axes, blur)
-
-  // A flat that loses a coordinate may be turned. That shortens an axis, and costs some thickness.
-  has_lost = any i in 0..n {
-    4.0 * F64.epsilon() * (moved.center[i].abs() + before[i]) > before[i]
-  }
-
-  (least, times) = if has_lost and shape.rank() < n { (-share, 4.0) } else { (0.0, 1.0) }
-  for k, axis in shape.axes {
-    growth = moved.axes[k].radius / axis.radius - 1.0
-    if share <= 5e-5 {
-      expect moved.axes[k].direction == axis.direction and growth <= share
-    }
-
-    if share <= 1.0 { expect least <= growth <= 20.0 * share }
-  }
-
-  (thickness, thickened) = (widths(shape.normals, n).map(x => times * x), widths(moved.normals, n))
-  is_plump = shape.rank() == n and worst_share(shape.axes, before) <= 1e8
-  for i, width in before {
-    expect after[i] <= 10.0 * F64(n) * width + 2.0 * blur[i]
-    if is_plump { expect after[i] <= 1.00005 * width + 2.0 * blur[i] }
-    if share <= 1.0 {
-      expect after[i] <= (1.0 + share) * width + thickness[i] + 2.0 * blur[i]
-      expect thickened[i] <= 2.0 * thickness[i] + share * width + blur[i]
-    }
-  }
-
-  all = moved.axes + moved.normals
-  for i, axis in all {
-    for j, other in all {
-      expect math.dot(axis.direction, other.direction).is_near(F64(Int(i == j)), 1e-13)
-    }
-  }
-}
-
 fn expect_moves_within_limits(seed: u32) {
   var rng = random.new(seed)
   for _ in 0..5 {
     var shape = any_fit_or_image(edit rng)
     for _ in 0..3 {
       moved = shape.moved(any_displacement(edit rng, shape))
-      expect_within_limits(shape, moved)
+      limits.expect_move_within_limits(shape, moved)
       shape = moved
     }
   }

@@ -4,9 +4,9 @@ import ellipsoid { Ellipsoid }
 import random { Rng }
 import ./helpers/balls { any_ball }
 import ./helpers/geometry { plus, widths, worst_share }
+import ./helpers/limits
 import ./helpers/samples
 import ./helpers/shapes { edge_point, fitted, now }
-import ./slips
 
 test "a ramp that's shorter than a move's rounding keeps its range, in any unit of voltage" {
   volt = each(1.0, 300.0, 1000.0, 1e4, 1e6)
@@ -37,7 +37,7 @@ fn reaches(shape: Ellipsoid) -> List<F64> { widths(shape.axes + shape.normals, s
 // 1.0001.
 fn expect_growth(shape: Ellipsoid, displacement: [F64], share: F64) {
   moved = shape.moved(displacement)
-  (before, blurs, n) = (reaches(shape), slips.blurs(shape, moved), shape.dimension())
+  (before, blurs, n) = (reaches(shape), limits.move_blurs(shape, moved), shape.dimension())
   (along, across) = (widths(moved.axes, n), widths(moved.normals, n))
   for i, x in displacement {
     if x == 0.0 {

@@ -55,3 +55,7 @@ pub fn worst_share(axes: [Axis], distances: [F64]) -> F64 {
   axes.map(axis => math.dot(axis.direction.map(x => x.abs()), distances) / axis.radius).max()
     else 0.0
 }
+
+pub fn longest_radius(shape: Ellipsoid) -> F64 {
+  (shape.axes + shape.normals).map(axis => axis.radius).max() else 0.0
+}
