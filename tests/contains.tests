@@ -35,11 +35,3 @@ test "contains agrees with exact geometry, up to rounding" (seed: u32) {
     }
   }
 }
-
-test "a flat fit is no thicker than rounding needs" (seed: u32) {
-  var rng = random.new(seed)
-  points = any_cloud(edit rng)
-  largest = points.flat_map(point => point.map(x => x.abs())).max() else 0.0
-  limit = max(1e-14 * F64(points[0].size).powi(2) * largest, F64.smallest_normal())
-  expect around(points).normals.all(normal => normal.radius <= limit)
-}

@@ -1,9 +1,13 @@
+// Checks that a nearest point is inside the shape, and as near as README.md says.
+
 import ellipsoid { Axis }
 import math
 import random
-import ./helpers/geometry { is_near, minus, point_at, unit }
+import ./helpers/balls { ball_in_any_units }
+import ./helpers/exact { Exact }
+import ./helpers/geometry { is_about, is_near, minus, point_at, unit }
 import ./helpers/samples
-import ./helpers/shapes { any_cloud, around, tilted_ellipse }
+import ./helpers/shapes { any_cloud, around, radio_parts, tight, tilted_ellipse }
 
 expect tilted_ellipse().nearest_point([11.0, 21.0]) == [11.0, 21.0]
 expect is_near(tilted_ellipse().nearest_point([22.0, 36.0]), [16.0, 28.0], 1e-12)
@@ -63,6 +67,27 @@ test "the nearest point is as near as README.md says, whatever the shape" (seed:
   found = minus(point, shape.nearest_point(point))
   expect math.dot(found, found).sqrt()
     <= distance + 20.0 * blur + longest * (blur / shortest).powi(2)
+}
+
+test "the nearest part to one with too much capacitance has the most that's allowed" {
+  nearest = tight(radio_parts).ellipsoid.nearest_point([2.4e9, 1.2e-12])
+  expect is_about(nearest[0], 2.4e9, 0.01) and is_about(nearest[1], 1.1e-12, 0.01)
+}
+
+test "a point that's beyond the shape along its flat is nearest to the boundary, in any units" (
+  seed: u32,
+) {
+  var rng = random.new(seed)
+  for _ in 0..10 {
+    ball = ball_in_any_units(edit rng)
+    shape = tight(ball.points(edit rng)).ellipsoid
+    nearest = shape.nearest_point(ball.any_point(edit rng, 1.01 + rng.float()))
+    squared = shape.axes.sum(axis => {
+      exact.height(nearest, shape.center, axis.direction).ratio_to(Exact(axis.radius)).powi(2)
+    })
+
+    expect squared.is_near(1.0, 1e-5)
+  }
 }
 
 test "any finite point has a nearest one, unless it's hugely far" (

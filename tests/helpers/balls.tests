@@ -46,6 +46,11 @@ pub fn any_ball(edit rng: Rng) -> Ball {
   Ball { ..ball, center }
 }
 
+pub fn ball_in_any_units(edit rng: Rng) -> Ball {
+  ball = any_ball(edit rng)
+  ball.in_units(samples.any_units(edit rng, ball.rows.size, [5.0, 40.0, 90.0]))
+}
+
 pub fn Ball.in_units(self, factors: [F64]) -> Ball {
   Ball {
     rank: @rank,

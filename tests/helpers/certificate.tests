@@ -2,7 +2,7 @@
 // package's code.
 //
 // If S is their covariance in k dimensions, the radii of any ellipsoid around them have a product
-// of at least sqrt(det(k S)). fitting.tests tries that limit on solids whose answer is known.
+// of at least sqrt(det(k S)). fit.tests tries that limit on solids whose answer is known.
 
 import ellipsoid { Ellipsoid, Fit }
 import ./exact { Exact }

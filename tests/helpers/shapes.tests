@@ -80,3 +80,22 @@ pub fn disc(height: F64 = 0.0) -> Ellipsoid {
 pub fn region(hertz: F64, farads: F64) -> Ellipsoid {
   spanned([hertz, farads], [[1e7, 0.0], [0.0, 1e-13]])
 }
+
+// This is in nanoseconds.
+pub const half_year = 1.6e16
+
+// Four parts at the ends of such a region, as (hertz, farads).
+pub const radio_parts: Points = [
+  [2.4e9, 0.9e-12],
+  [2.4e9, 1.1e-12],
+  [2.39e9, 1e-12],
+  [2.41e9, 1e-12],
+]
+
+// They go from 20 to 25 degrees over a year, as (nanoseconds, degrees).
+pub const temperatures: Points = [
+  [now - half_year, 22.5],
+  [now + half_year, 22.5],
+  [now, 20.0],
+  [now, 25.0],
+]

@@ -1,4 +1,5 @@
-// Checks fits against the rules in NOTES.md, using only what a caller can see.
+// Checks that a fit holds its points, and that its support and its bound are true, using only what
+// a caller can see.
 
 import ellipsoid { Fit, Outcome }
 import math
