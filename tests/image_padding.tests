@@ -1,12 +1,12 @@
-// Checks that an image is padded enough for rounding, and by no more than README.md says.
+// Checks that any image is padded enough for rounding, and by no more than README.md says.
 
 import math
 import random
-import ./helpers/geometry { unit, widths }
+import ./helpers/geometry { unit }
 import ./helpers/limits
-import ./helpers/maps { AffineMap, any_map, any_rescaling }
+import ./helpers/maps { AffineMap, any_map }
 import ./helpers/samples { Points }
-import ./helpers/shapes { any_cloud, around, edge_point }
+import ./helpers/shapes { any_cloud, around, edge_point, tilted_ellipse }
 
 // Returns the factor by which the identity map lengthens each axis of an upright ellipse. With the
 // slightest shear, it's padded as any map that mixes coordinates is.
@@ -24,6 +24,25 @@ test "a thin ellipse at map coordinates grows as README.md says" {
 test "a round ellipse with one large coordinate grows only by that coordinate's rounding" {
   (long, short) = growth_in_place(1e12, 0.0, 1.0, 0.99)
   expect 1.0 <= long <= 1.01 and 1.0 <= short <= 1.01
+}
+
+test "a shape that's seen almost edge on keeps its length" {
+  squash = (10.0).pow(-F64(each(20..36)) / 2.0)
+  image = tilted_ellipse().transform([[0.6, 0.8], [-0.8 * squash, 0.6 * squash]], [0.0, 0.0])
+
+  // The padding is 3e-14 of this axis, which may grow by half the square root of that.
+  expect 10.0 <= image.axes[0].radius <= 10.0 * (1.0 + 1e-7)
+}
+
+test "the padding stays small over a thousand turns" {
+  var rng = random.new(3)
+  var shape = around([[-1.0, 0.0, 0.0], [1.0, 0.0, 0.0]])
+  for _ in 0..1000 {
+    shape = shape.transform(samples.rotation(edit rng, 3), [0.0, 0.0, 0.0])
+  }
+
+  expect shape.rank() == 1 and shape.axes[0].radius.is_near(1.0, 1e-10)
+  expect shape.normals.all(normal => normal.radius < 1e-10)
 }
 
 fn expect_images_within_limits(seed: u32) {
@@ -103,56 +122,4 @@ test "a needle through zero that's seen end on holds its points, though their te
   var rng = random.new(5)
   points = List.filled_by(2000, _ => edge_point(edit rng, needle))
   expect samples.mapped(points, matrix, [0.0]).all(point => image.contains(point))
-}
-
-test "a rescaled image holds the original's edge, and pads each coordinate as README.md says" (
-  seed: u32,
-) {
-  var rng = random.new(seed)
-  for _ in 0..5 {
-    cloud = any_cloud(edit rng)
-    var shape = around(samples.rescaled(cloud, samples.units_within(edit rng, cloud[0].size, 25.0)))
-    for _ in 0..2 {
-      map = any_rescaling(edit rng, shape.dimension())
-      image = shape.transform(map.matrix, map.shift)
-      points = List.filled_by(10, _ => edge_point(edit rng, shape))
-      expect samples.mapped(points, map.matrix, map.shift).all(point => image.contains(point))
-      expect image.rank() <= shape.rank()
-
-      (blurs, share) = limits.scale_limits(map, shape, image)
-      (along, across) = (widths(image.axes, blurs.size), widths(image.normals, blurs.size))
-      for i, row in map.matrix {
-        width = math.dot(row, widths(shape.axes, row.size)).abs()
-        expect along[i] + across[i] <= (1.0 + share) * width + blurs[i]
-      }
-
-      shape = image
-    }
-  }
-}
-
-test "a coordinate with few digits stays sharp beside a wide one, at a small cost in length" {
-  shape = around([[1e20, 1e12], [-1e20, 1e12], [0.0, 1e12 + 1.0], [0.0, 1e12 - 1.0]])
-  image = shape.transform([[3.0, 0.0], [0.0, 3.0]], [0.0, 0.0])
-  for i, axis in image.axes { expect 3.0 <= axis.radius / shape.axes[i].radius <= 3.003 }
-}
-
-test "a tilted needle keeps its width through a change of units, and its ranges give a little" {
-  needle = around([[0.6, 0.8], [-0.6, -0.8], [-0.8e-13, 0.6e-13], [0.8e-13, -0.6e-13]])
-  factor = each(1.0, 1e-30)
-  image = needle.transform([[1.0, 0.0], [0.0, factor]], [0.0, 0.0])
-  expect image.rank() == 2 and 1.0 <= image.volume() / needle.volume() / factor <= 1.15
-  for i, width in widths(image.axes, 2) {
-    expect 1.0 <= width / widths(needle.axes, 2)[i] / [1.0, factor][i] <= 1.0025
-  }
-}
-
-test "a change of units holds the edge of a shape that's nearly flat in several ways" {
-  rows: Points = [[1.0, 0.0, 0.0], [0.3, 1e-13, 0.0], [0.0, 0.0, 1.0]]
-  var rng = random.new(each(0..200))
-  shape = around(samples.mapped(samples.gaussian(edit rng, 6, 3), rows, [0.0, 0.0, 0.0]))
-  factors = [1.7, 0.9, 1e-20]
-  image = shape.transform(samples.diagonal(factors), [0.0, 0.0, 0.0])
-  points = List.filled_by(20, _ => edge_point(edit rng, shape))
-  expect samples.rescaled(points, factors).all(point => image.contains(point))
 }

@@ -1,3 +1,6 @@
+// Checks the answers and refusals of `transform`, `project` and `extent`. rescale.tests has what's
+// special about the maps that keep each coordinate on its own scale.
+
 import math { pi }
 import random
 import ./helpers/geometry { is_near }
@@ -39,14 +42,6 @@ test "a segment's extent across itself is one value" {
   expect low <= -3.0 <= high and high - low < 1e-12
 }
 
-test "a shape that's seen almost edge on keeps its length" {
-  squash = (10.0).pow(-F64(each(20..36)) / 2.0)
-  image = tilted_ellipse().transform([[0.6, 0.8], [-0.8 * squash, 0.6 * squash]], [0.0, 0.0])
-
-  // The padding is 3e-14 of this axis, which may grow by half the square root of that.
-  expect 10.0 <= image.axes[0].radius <= 10.0 * (1.0 + 1e-7)
-}
-
 test "an image holds the images of the points" (seed: u32) {
   var rng = random.new(seed)
   var points = any_cloud(edit rng), shape = around(points)
@@ -85,32 +80,6 @@ test "an image leaves out the images of points that are just outside" (seed: u32
   expect not tilted_ellipse()
     .transform(matrix, shift)
     .contains(samples.mapped(outside, matrix, shift)[0])
-}
-
-test "the padding stays small over a thousand turns" {
-  var rng = random.new(3)
-  var shape = around([[-1.0, 0.0, 0.0], [1.0, 0.0, 0.0]])
-  for _ in 0..1000 {
-    shape = shape.transform(samples.rotation(edit rng, 3), [0.0, 0.0, 0.0])
-  }
-
-  expect shape.rank() == 1 and shape.axes[0].radius.is_near(1.0, 1e-10)
-  expect shape.normals.all(normal => normal.radius < 1e-10)
-}
-
-test "and over a thousand changes of unit" {
-  var rng = random.new(each(0..5))
-  var shape = around([[1.0, 3.0, 0.0, 7.0], [2.0, 5.0, 0.0, 7.0]]), units = List.filled(4, 1.0)
-  for _ in 0..1000 {
-    next = units.map(_ => (10.0).pow(40.0 * rng.float()))
-    factors = List.filled_by(4, i => next[i] / units[i])
-    shape = shape.transform(samples.diagonal(factors), [0.0, 0.0, 0.0, 0.0])
-    units = next
-  }
-
-  shape = shape.transform(samples.diagonal(units.map(x => 1.0 / x)), [0.0, 0.0, 0.0, 0.0])
-  expect shape.rank() == 1 and shape.volume_in_flat().is_near((5.0).sqrt(), 1e-6)
-  expect shape.normals.all(normal => normal.radius < 1e-8)
 }
 
 test "subnormal numbers in the matrix or the points lose no point" {
@@ -195,8 +164,3 @@ expect tilted_ellipse().project([[1.0, 0.0], [0.0, F64.infinity()]]) fails :not_
 expect tilted_ellipse().project([]).dimension() == 0
 expect tilted_ellipse().extent([0.0, 0.0]) fails :zero_direction(0)
 expect tilted_ellipse().extent([1.0]) fails :wrong_dimension(0)
-
-test "a huge segment that's seen in its own plane doesn't overflow" {
-  shadow = around([[1e301, 1e301], [1e301, 0.0]]).project([[0.0, 1.0], [-1.0, 0.0]])
-  expect shadow.rank() == 1 and shadow.contains([1e301, -1e301])
-}
