@@ -2,7 +2,7 @@
 
 import ellipsoid { Axis, Ellipsoid, Fit }
 import random { Rng }
-import ./geometry { point_at, unit }
+import ./geometry { point_at, unit, widths }
 import ./samples { Points }
 
 // This is about today, in nanoseconds. Times there are 256 apart.
@@ -99,3 +99,27 @@ pub const temperatures: Points = [
   [now, 20.0],
   [now, 25.0],
 ]
+
+// Returns a fit, an image or a projection, in any units.
+pub fn any_fit_or_image(edit rng: Rng) -> Ellipsoid {
+  cloud = any_cloud(edit rng)
+  n = cloud[0].size
+  units = samples.any_units(edit rng, n, [0.0, 5.0, 40.0])
+  shape = around(samples.rescaled(cloud, units))
+  match rng.below(6) {
+    0 => shape.transform(samples.rotation(edit rng, n), units.map(_ => 0.0))
+    1 => shape.transform(samples.diagonal(units), units.map(_ => 0.0))
+    2 => shape.project(samples.any_picks(edit rng, n))
+    else => shape
+  }
+}
+
+// Each coordinate may stay, go to zero, or move by anything from a sliver to far beyond its digits.
+pub fn any_displacement(edit rng: Rng, shape: Ellipsoid) -> List<F64> {
+  reaches = widths(shape.axes + shape.normals, shape.dimension())
+  digits = [3.0, 16.0, 20.0, 200.0][rng.below(4)]
+  List.filled_by(reaches.size, i => {
+    far = rng.normal() * min(reaches[i] * (10.0).pow((digits + 3.0) * rng.float() - 3.0), 1e300)
+    [0.0, -shape.center[i], far, far][rng.below(4)]
+  })
+}
