@@ -1,7 +1,13 @@
-// Pairs of shapes at rest, whose answers are known.
+// Pairs of shapes at rest, whose answers are known. Each that's built to overlap or to miss has to
+// get that answer, and not a touch, in any units.
 
 import ellipsoid { Ellipsoid, Problem, Separation }
-import ./helpers/geometry { is_near }
+import math
+import random
+import ./helpers/balls { Ball }
+import ./helpers/geometry { is_about, is_near, minus, plus }
+import ./helpers/pairs { any_two, beyond, tip }
+import ./helpers/samples { any_direction }
 import ./helpers/shapes { circle, disc, fitted, region, spanned }
 
 // Expects an overlap in either order, and returns the point.
@@ -113,6 +119,81 @@ test "flat images and shadows overlap within their flat, or are apart" {
   beside = spanned([1.9, 1.0, 0.0], [[1.0, 0.0, 0.0], [0.0, 1.0, 0.0]])
   _ = overlap(disc().project(edge_on), beside.project(edge_on))
   _ = apart(disc().project(edge_on), disc(0.5).project(edge_on), 0.5)
+}
+
+test "a moved circle is apart or overlaps from where it now is" {
+  post = circle(5.0, 1.2)
+  expect circle(0.0, 0.0).moved([3.0, 0.0]).contact(post) is :apart(found)
+    and is_about(found.gap, 0.33238, 1e-4)
+  expect circle(0.0, 0.0).moved([4.0, 0.0]).contact(post) is :overlapping(_)
+}
+
+fn expect_overlaps(seed: u32) {
+  var rng = random.new(seed)
+  for _ in 0..10 {
+    (first, second) = any_two(edit rng)
+    radii = 1.0 - (10.0).pow(-7.0 * rng.float())
+    center = minus(first.any_point(edit rng, radii), second.any_point(edit rng, radii))
+    units = samples.any_units(edit rng, center.size)
+    expect first.fit(units).contact(Ball { ..second, center }.fit(units)) is :overlapping(_)
+  }
+}
+
+test "shapes of any rank that share an inner point overlap, in any units" (seed: u32) {
+  expect_overlaps(seed)
+}
+
+test "a tiny rod overlaps a flat that it crosses near its tip" { expect_overlaps(3602506987) }
+
+test "shapes that only just overlap, or only just miss, are told apart in any units" (seed: u32) {
+  var rng = random.new(seed)
+  for _ in 0..10 {
+    (first, second) = any_two(edit rng)
+    if first.rank + second.rank == 0 { continue }
+
+    direction = any_direction(edit rng, first.center.size)
+    reach = beyond(first, second, direction, 0.0).center
+    share = (10.0).pow(-7.0 * rng.float())
+    units = samples.any_units(edit rng, direction.size)
+    (inner, outer) = (plus(reach, reach, -share), plus(reach, reach, share))
+    expect first.fit(units).contact(Ball { ..second, center: inner }.fit(units)) is :overlapping(_)
+    expect first.fit(units).contact(Ball { ..second, center: outer }.fit(units)) is :apart(_)
+  }
+}
+
+test "a gap and its direction and points are the true ones" (seed: u32) {
+  var rng = random.new(seed)
+  for _ in 0..10 {
+    (first, around_zero) = any_two(edit rng)
+    direction = any_direction(edit rng, first.center.size)
+    gap = (10.0).pow(9.0 * rng.float() - 7.0)
+    second = beyond(first, around_zero, direction, gap)
+    ones = direction.map(_ => 1.0)
+    :apart(found) = first.fit(ones).contact(second.fit(ones)) else panic("they should be apart")
+    expect found.gap.is_near(gap, 1e-12 * (1.0 + gap))
+    expect is_near(found.direction, direction, 1e-4)
+    expect is_near(found.on_first, tip(first, direction), 1e-4)
+    expect is_near(minus(found.on_second, found.on_first), direction.map(x => gap * x), 1e-6)
+  }
+}
+
+test "a gap is as sharp as the coordinates that it involves, in any units" (seed: u32) {
+  var rng = random.new(seed)
+  for _ in 0..10 {
+    (first, second) = any_two(edit rng)
+    units = samples.any_units(edit rng, first.center.size)
+
+    // This direction involves each coordinate equally, on its own scale. The gap is then far under
+    // the rounding of the widest.
+    own = any_direction(edit rng, units.size)
+    slopes = List.filled_by(units.size, i => own[i] / units[i])
+    scale = 1.0 / math.dot(slopes, slopes).sqrt()
+    gap = scale * (10.0).pow(-6.0 * rng.float())
+    step = List.filled_by(units.size, i => gap * (scale * slopes[i]) / units[i])
+    placed = Ball { ..second, center: plus(beyond(first, second, own, 0.0).center, step) }
+    :apart(found) = first.fit(units).contact(placed.fit(units)) else panic("they should be apart")
+    expect found.gap.is_near(gap, 1e-10 * scale)
+  }
 }
 
 expect circle(0.0, 0.0).contact(disc()) fails :different_dimensions

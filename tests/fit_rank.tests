@@ -138,7 +138,7 @@ test "a flat fit is no thicker than rounding needs" (seed: u32) {
 
 test "a point may stray from a flat only by the rounding of the coordinates involved" (seed: u32) {
   var rng = random.new(seed)
-  cloud = shapes.any_cloud(edit rng)
+  cloud = any_cloud(edit rng)
   dimension = cloud[0].size
   points = samples.rescaled(cloud, samples.units_within(edit rng, dimension, 40.0))
   largest = List.filled_by(dimension, i => points.map(point => point[i].abs()).max() else 0.0)

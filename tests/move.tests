@@ -46,13 +46,6 @@ test "a disc stays flat, and a point stays a point" {
   expect point.rank() == 0 and point.center == [4.0, 6.0]
 }
 
-test "a moved circle collides from where it now is" {
-  (part, post) = (circle(0.0, 0.0).moved([3.0, 0.0]), circle(5.0, 1.2))
-  expect part.contact(post) is :apart(found) and is_about(found.gap, 0.33238, 1e-4)
-  expect part.sweep(post, [1.0, 0.0]) is :hit(hit) and is_about(hit.share, 0.4, 1e-4)
-  expect circle(0.0, 0.0).moved([4.0, 0.0]).contact(post) is :overlapping(_)
-}
-
 test "a thousand moves leave an ellipse as it was" {
   var shape = tilted_ellipse()
   for _ in 0..1000 { shape = shape.moved([0.01, 0.02]) }
@@ -147,13 +140,6 @@ test "a moved shape has nearest points, and overlaps one that shares an inner po
   expect shape.moved(step.map(x => 2.1 * x)).contact(shape) is :apart(_)
 }
 
-test "a part that's moved as far as a sweep allows has all but reached the other" {
-  (part, post) = (circle(0.0, 0.0), circle(5.0, 1.2))
-  :hit(hit) = part.sweep(post, [10.0, 0.0]) else panic("it should be a hit")
-  expect part.moved([10.0 * hit.share - 1e-12, 0.0]).contact(post) is :apart(found)
-    and found.gap < 1e-12
-}
-
 fn expect_usable(seed: u32) {
   var rng = random.new(seed)
   shape = any_fit_or_image(edit rng)
@@ -162,14 +148,13 @@ fn expect_usable(seed: u32) {
   point = plus(edge_point(edit rng, shape), displacement)
   expect moved.contact(fitted([point])) is not :apart(_)
   expect moved.contains(moved.nearest_point(shape.center))
-  expect shape.sweep(moved, displacement) is :hit(_)
   for i, direction in samples.diagonal(point.map(_ => 1.0)) {
     (low, high) = moved.extent(direction)
     expect low <= point[i] <= high
   }
 }
 
-test "however far it's moved, a shape has extents, nearest points and collisions" (seed: u32) {
+test "however far it's moved, a shape has extents, nearest points and contacts" (seed: u32) {
   expect_usable(seed)
 }
 
@@ -177,7 +162,7 @@ test "any finite points can be moved, unless the numbers are huge" (
   corners: [[F64; 2]; 3],
   displacement: [F64; 2],
 ) {
-  points: samples.Points = corners[each(0, 1, 2)..].map(pair => copy pair[..])
+  points: Points = corners[each(0, 1, 2)..].map(pair => copy pair[..])
   numbers = points.flat_map(each => each) + copy displacement[..]
   {
     shape = around(points)

@@ -6,9 +6,9 @@ import random { Rng }
 import ./helpers/balls { any_ball }
 import ./helpers/geometry { plus, widths, worst_share }
 import ./helpers/limits
-import ./helpers/samples
+import ./helpers/samples { Points }
 import ./helpers/shapes {
-  any_displacement, any_fit_or_image, around, edge_point, fitted, now, spanned,
+  any_displacement, any_fit_or_image, around, disc, edge_point, fitted, now, spanned,
 }
 
 fn expect_held(seed: u32) {
@@ -70,7 +70,7 @@ test "a flat that's turned from a lost coordinate gets only a little shorter or 
 }
 
 test "a move that takes all of one coordinate's digits leaves the other's range" {
-  half_axes: samples.Points = [[6.0, 8.0], [-4.0, 3.0]]
+  half_axes: Points = [[6.0, 8.0], [-4.0, 3.0]]
   rank = each(1, 2)
   var shape = spanned([10.0, 20.0], half_axes[..rank])
   displacement = [each(1.7e18, 1e40, 1e150, -1e300), 0.0]
@@ -83,7 +83,7 @@ test "a move that takes all of one coordinate's digits leaves the other's range"
 }
 
 test "a disc that's moved beyond its digits is still level" {
-  shape = shapes.disc().moved([1e20, each(0.0, 1e20), 0.0])
+  shape = disc().moved([1e20, each(0.0, 1e20), 0.0])
   expect shape.rank() == 2 and shape.normals[0].direction.map(x => x.abs()) == [0.0, 0.0, 1.0]
 }
 
@@ -103,7 +103,7 @@ test "a thousand moves leave a tilted flat thin" {
 }
 
 test "a flat that was at zero allows for the rounding of its new place" {
-  shape = shapes.disc().moved([0.0, 0.0, 0.3])
+  shape = disc().moved([0.0, 0.0, 0.3])
   expect shape.contains([0.5, 0.0, 0.1 + 0.2]) and not shape.contains([0.5, 0.0, 0.3 + 1e-15])
 }
 
@@ -147,7 +147,7 @@ fn any_sloping_shape(edit rng: Rng) -> Ellipsoid {
   }
 
   units = samples.any_units(edit rng, points[0].size, [0.0, 8.0, 40.0])
-  shapes.around(samples.rescaled(points, units))
+  around(samples.rescaled(points, units))
 }
 
 fn full_widths(shape: Ellipsoid) -> List<F64> {
@@ -212,7 +212,7 @@ test "a move that leaves some digits grows the other ranges by a few roundings t
 test "any ramp thickens by at most 6 times the rounding times its slope, even beside a constant" {
   (length, volt) = (200.0 * (1.5).powi(each(0..30)), (10.0).powi(each(-3..12)))
   constant = List.filled(each(0, 1), 5.0)
-  ends: samples.Points = [copy [0.0, 0.0][..] + constant, copy [length, volt][..] + constant]
+  ends: Points = [copy [0.0, 0.0][..] + constant, copy [length, volt][..] + constant]
   ramp = fitted(ends).moved(copy [now, 0.0][..] + constant.map(_ => 0.0))
   (_, high) = ramp.extent(copy [0.0, 1.0][..] + constant.map(_ => 0.0))
   expect high <= volt * (1.0001 + 6.0 * F64.epsilon() * now / length)

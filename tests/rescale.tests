@@ -6,7 +6,9 @@ import ./helpers/balls { Ball, any_ball, ball_in_any_units }
 import ./helpers/geometry { has_radii, is_about }
 import ./helpers/maps { any_conversion }
 import ./helpers/samples { Points }
-import ./helpers/shapes { around, edge_point, fitted, now, region, temperatures, tight }
+import ./helpers/shapes {
+  around, edge_point, fitted, now, region, temperatures, tight, tilted_ellipse,
+}
 
 test "the range of temperatures is 20 to 25, over a week or a year" {
   points = samples.rescaled(temperatures, [each(1.0, 1.0 / 52.0), 1.0])
@@ -97,7 +99,7 @@ test "shifting a region's hertz leaves its farads as they were" {
 }
 
 test "a tilted ellipse's coordinates can be swapped, scaled and shifted at once" {
-  image = shapes.tilted_ellipse().transform([[0.0, -2.0], [1.0, 0.0]], [40.0, -10.0])
+  image = tilted_ellipse().transform([[0.0, -2.0], [1.0, 0.0]], [40.0, -10.0])
   expect is_about(image.volume(), 314.16, 1e-4)
   (direction, reach) = each(([1.0, 0.0], 17.088), ([0.0, 1.0], 7.2111))
   (low, high) = image.extent(direction)

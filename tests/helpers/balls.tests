@@ -92,6 +92,14 @@ pub fn Ball.points(self, edit rng: Rng) -> Points {
   points
 }
 
+// Fits its tips in these units. That allows no excess, so that the shape is the ball, up to
+// rounding.
+pub fn Ball.fit(self, units: [F64]) -> Ellipsoid {
+  tips = samples.diagonal(List.filled(@rank, 1.0)) + samples.diagonal(List.filled(@rank, -1.0))
+  points = samples.mapped(tips, @rows, @center) + [copy @center]
+  ellipsoid.enclose(samples.rescaled(points, units), 0.0, 500).best_effort().ellipsoid
+}
+
 // Returns a point that's this many radii from the center.
 pub fn Ball.any_point(self, edit rng: Rng, radii: F64) -> List<F64> {
   z = unit(samples.gaussian(edit rng, 1, @rank)[0]).map(x => radii * x)

@@ -105,3 +105,7 @@ pub fn any_picks(edit rng: Rng, dimension: Size) -> Points {
   rows.truncate(rng.between(1, dimension))
   rows
 }
+
+pub fn any_direction(edit rng: Rng, dimension: Size) -> List<F64> {
+  unit(gaussian(edit rng, 1, dimension)[0])
+}

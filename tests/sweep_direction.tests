@@ -1,6 +1,6 @@
 // Checks that a hit within a flat has a direction in that flat, so a part that bounces stays there.
 
-import ellipsoid
+import ellipsoid { Hit }
 import math
 import random { Rng }
 import ./helpers/geometry { is_near, minus, plus, unit }
@@ -66,7 +66,7 @@ test "a disc that drops onto another, however slightly, still hits along their n
 }
 
 // One disc slides over another, and sinks from this far above it to as far below.
-fn sinking_hit(height: F64) -> ellipsoid.Hit {
+fn sinking_hit(height: F64) -> Hit {
   part = spanned([-5.0, 0.0, 1.0 + height], [[1.0, 0.0, 0.0], [0.0, 1.0, 0.0]])
   :hit(hit) = part.sweep(disc(1.0), [10.0, 0.0, -2.0 * height]) else panic("it should be a hit")
   hit

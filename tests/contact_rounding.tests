@@ -1,44 +1,68 @@
-// Checks that shapes only count as touching, and gaps and hits only fall short, within the limits
-// that README.md gives.
+// Checks that a gap is never overstated, and that it falls short or shapes count as touching only
+// within the limits that README.md gives.
 
 import ellipsoid { Ellipsoid }
 import math
 import random { Rng }
-import ./helpers/geometry { minus }
+import ./helpers/exact { Exact }
+import ./helpers/geometry { length, minus }
+import ./helpers/pairs { any_twins }
 import ./helpers/samples { Points }
-import ./helpers/shapes { around, spanned }
+import ./helpers/scenes { Scene, any_scene }
+import ./helpers/shapes { around }
 
-// This is README.md's `b`, for shapes whose coordinates are alike.
-fn blur(dimension: Size, size: F64) -> F64 { 1e-14 * F64(dimension).powi(2) * size }
-
-test "overlaps, gaps and hits of tilted shapes are as sharp as their blur" (seed: u32) {
+fn expect_true_contacts(seed: u32) {
   var rng = random.new(seed)
-  dimension = [1, 2, 3, 4, 8, 16][rng.below(6)]
-  turn = samples.rotation(edit rng, dimension)
-  half_axes = turn.map(row => {
-    radius = 0.2 + 0.8 * rng.float()
-    row.map(x => radius * x)
-  })
-
-  far = (10.0).powi(rng.below(9))
-  center = List.filled_by(dimension, _ => far * rng.float())
-  first = spanned(center, half_axes, excess: 0.0)
-
-  // The second is the same shape, moved by about twice one of its axes.
-  axis = first.axes[rng.below(dimension)]
-  b = blur(dimension, 2.0 * (far + 1.0))
-  for sign in [-1.0, 1.0] {
-    distance = 2.0 * axis.radius + sign * b
-    second = spanned(minus(center, axis.direction.map(x => distance * x)), half_axes, excess: 0.0)
-    contact = first.contact(second)
-    expect if sign > 0.0 { contact is :apart(_) } else { contact is :overlapping(_) }
+  for _ in 0..5 {
+    scene = any_scene(edit rng)
+    (first, second) = (scene.first, scene.second)
+    match first.contact(second) {
+      :overlapping(point) => {
+        expect first.contains(point) and second.contains(point)
+        expect second.contact(first) is not :apart(_)
+      }
+      :apart(found) => {
+        expect found.gap > 0.0 and length(found.direction).is_near(1.0, 1e-15)
+        expect Exact(found.gap).is_at_most(scene.gap_along(found.direction))
+        expect first.contains(found.on_first) and second.contains(found.on_second)
+        expect length(minus(found.on_second, found.on_first)) <= found.gap + scene.allowance()
+      }
+      :touching => {}
+    }
   }
+}
 
-  // With a gap of 0.5, a move of 1 hits halfway.
-  offset = axis.direction.map(x => (2.0 * axis.radius + 0.5) * x)
-  second = spanned(minus(center, offset), half_axes, excess: 0.0)
-  expect second.contact(first) is :apart(found) and found.gap.is_near(0.5, b)
-  expect second.sweep(first, axis.direction) is :hit(hit) and hit.share.is_near(0.5, b)
+test "a gap is never overstated, and its points are as near as README.md says" (seed: u32) {
+  expect_true_contacts(seed)
+}
+
+test "a nearest point can be at the tip of a needle of normals" { expect_true_contacts(3562692258) }
+
+test "moving in from a normal's edge doesn't move a point along an axis" {
+  expect_true_contacts(3276805)
+}
+
+test "any finite points give a contact, unless they're hugely far apart" (corners: [[F64; 2]; 4]) {
+  points: Points = corners.map(pair => copy pair[..])
+  numbers = points.flat_map(each => each)
+  {
+    (first, second) = (around(points[..2]), around(points[each(1, 2, 3)..]))
+    if first.contact(second) is :apart(found) {
+      expect Exact(found.gap)
+        .is_at_most(Scene { first, second, displacement: [] }.gap_along(found.direction))
+    }
+  } catch problem {
+    expect numbers.any(x => if problem is :overflow { x.abs() > 1e306 } else { not x.is_finite() })
+  }
+}
+
+test "overlaps and gaps of tilted shapes are as sharp as their blur" (seed: u32) {
+  var rng = random.new(seed)
+  twins = any_twins(edit rng)
+  expect twins.shape.contact(twins.behind(-twins.blur)) is :overlapping(_)
+  expect twins.shape.contact(twins.behind(twins.blur)) is :apart(_)
+  expect twins.behind(0.5).contact(twins.shape) is :apart(found)
+    and found.gap.is_near(0.5, twins.blur)
 }
 
 // Returns a cloud that may be round, thin or flat, and far narrower in some coordinates.

@@ -11,6 +11,13 @@ fn hit_of(part: Ellipsoid, other: Ellipsoid, displacement: [F64]) -> Hit {
   hit
 }
 
+test "a part that's moved as far as a sweep allows has all but reached the other" {
+  (part, post) = (circle(0.0, 0.0), circle(5.0, 1.2))
+  :hit(hit) = part.sweep(post, [10.0, 0.0]) else panic("it should be a hit")
+  expect part.moved([10.0 * hit.share - 1e-12, 0.0]).contact(post) is :apart(found)
+    and found.gap < 1e-12
+}
+
 test "a circle that's moved to its hit is just apart, however often it's pushed again" {
   x = each(0.0, 100.0, 1000.0, 1e6)
   var part = circle(x, 0.0)
