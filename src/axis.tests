@@ -62,3 +62,12 @@ test "graded axes hold all of the generators' ellipsoid, however far apart their
   for i, generator in generators { vector.add_scaled(edit point, generator, shares[i]) }
   expect squared_gauge(axes, zero, point) <= 1.0 + 1e-9
 }
+
+test "a thin axis's leeway covers the height that a long one has along it" {
+  axes: List<Axis> = [
+    Axis { direction: [1.0, 0.0], radius: 1.0 },
+    Axis { direction: [1e-17, 1.0], radius: 1e-20 },
+  ]
+
+  expect leeway(axes, axes)[1].radius >= 1e-17
+}

@@ -107,6 +107,12 @@ test "a flat that was at zero allows for the rounding of its new place" {
   expect shape.contains([0.5, 0.0, 0.1 + 0.2]) and not shape.contains([0.5, 0.0, 0.3 + 1e-15])
 }
 
+test "a thin axis allows for the rounding in `contains`, even if the move is perpendicular to it" {
+  shape = spanned([0.0, 0.0, 0.0], [[1.0, 0.0, 0.0], [0.0, 0.6, 0.8], [0.0, -0.8e-6, 0.6e-6]])
+  growth = shape.moved([1.0, 0.0, 0.0]).axes[2].radius - shape.axes[2].radius
+  expect growth >= F64.epsilon()
+}
+
 test "many moves along one coordinate don't blur a flat in another" {
   var shape = fitted([[0.0, 5.0]])
   for _ in 0..10_000 { shape = shape.moved([0.01, 0.0]) }
