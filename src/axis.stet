@@ -27,10 +27,29 @@ pub fn squared_gauge(axes: [Axis], center: [F64], point: [F64]) -> F64 {
   total
 }
 
+// Returns the point that's `shares[i]` radii from the center along each axis.
+pub fn point_at(center: [F64], axes: [Axis], shares: [F64]) -> Vector {
+  var point = List.filled(center.size, 0.0)
+  for i, each in axes {
+    vector.add_scaled(edit point, each.direction, shares[i] * each.radius)
+  }
+
+  vector.add_scaled(edit point, center, 1.0)
+  point
+}
+
 pub fn directions(axes: [Axis]) -> List<Vector> { axes.map(each => each.direction) }
 
-pub fn generators(axes: [Axis]) -> List<Vector> {
-  axes.map(each => vector.scaled(each.direction, each.radius))
+fn Axis.generator(self) -> Vector { vector.scaled(@direction, @radius) }
+
+pub fn generators(axes: [Axis]) -> List<Vector> { axes.map(each => each.generator()) }
+
+// Returns the generators of the axes' image under a matrix, which is a list of rows.
+pub fn mapped_generators(axes: [Axis], matrix: [Vector]) -> List<Vector> {
+  axes.map(each => {
+    generator = each.generator()
+    matrix.map(row => dot(row, generator))
+  })
 }
 
 // Returns how far the generators' ellipsoid reaches from its center along a unit vector.

@@ -89,8 +89,8 @@ fn shared_point(first: Ellipsoid, second: Ellipsoid, both: Pair) -> Vector? {
 // from the shape that's narrower in it, since the other allows more for its rounding.
 fn meeting_point(first: Ellipsoid, second: Ellipsoid, found: Split) -> Vector? {
   (forward, backward) = own_shares(found.shares(), first.dimension())
-  var point = point_at(first.center, first.spans(), forward)
-  other = point_at(second.center, second.spans(), backward)
+  var point = axis.point_at(first.center, first.duals(), forward)
+  other = axis.point_at(second.center, second.duals(), backward)
   (first_widths, second_widths) = (first.widths(), second.widths())
   for i, x in other {
     if second_widths[i] < first_widths[i] { point[i] = x }
@@ -113,22 +113,17 @@ fn own_shares(shares: [F64], dimension: Size) -> (Vector, Vector) {
   (copy shares[..dimension], vector.scaled(shares[dimension..2 * dimension], -1.0))
 }
 
-// Returns the directions and radii that a pair's shares are of.
-fn Ellipsoid.spans(self) -> List<Axis> { axis.duals(@axes + @normals) }
-
-fn Ellipsoid.widths(self) -> Vector { axis.widths(@axes + @normals, @dimension()) }
-
 // Returns the point that's these many radii along each axis and normal, once it's been moved in far
 // enough to pass `contains`. At worst that's the center.
 fn Ellipsoid.point_inside(self, shares: [F64]) -> Vector {
   error = Rounding.per_coordinate(@center, @widths(), @dimension())
-  spans = @spans()
+  spans = @duals()
 
   // The axes and normals move in separately, so that a narrow normal costs a wide axis nothing.
   var along = -4, across = -4
   for _ in 0..128 {
     within = inset(spans[..@rank()], error, along) + inset(spans[@rank()..], error, across)
-    point = point_at(@center, within, shares)
+    point = axis.point_at(@center, within, shares)
     if @contains(point) and vector.is_finite(point) { return point }
     if not squared_gauge(@axes, @center, point) <= 1.0 { along += 1 }
     if not squared_gauge(@normals, @center, point) <= 1.0 { across += 1 }

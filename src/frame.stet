@@ -27,6 +27,19 @@ pub fn Frame.new(take rounding: Rounding, take noise: List<Vector>) -> Frame {
   Frame { undecided: aligned(vector.standard_basis(rounding.dimension()), noise), rounding, noise }
 }
 
+// Finds the flat that a shape spans. `body` has the generators of its axes, and `margin` those of
+// its normals.
+pub fn Frame.of(body: [Vector], margin: [Vector], error: Rounding) -> Frame {
+  // A fit's flat may slant through its points by as much as its margin, and a tip of its ellipsoid
+  // magnifies that by up to the root of the rank. A slant mustn't become a dimension.
+  slant = vector.all_scaled(margin, F64(body.size).sqrt())
+  var frame = Frame(error, slant + error.moves())
+
+  // An overflow counts as flat, so that the caller gets to refuse it.
+  frame.fit(body, each => not reach(body, each) > error.along(each) + reach(slant, each))
+  frame
+}
+
 // Returns a frame that has the same normals, and no directions yet.
 pub fn Frame.reopened(self) -> Frame {
   Frame {

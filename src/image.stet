@@ -25,8 +25,8 @@ fn Ellipsoid.image(self, matrix: [Vector], shift: [F64]) -> Ellipsoid fails Prob
   if only_rescales(matrix) { return @rescaled(matrix).moved(shift) }
 
   center = List.filled_by(matrix.size, i => vector.dot(matrix[i], @center) + shift[i])
-  body = mapped_generators(@axes, matrix)
-  margin = mapped_generators(@normals, matrix)
+  body = axis.mapped_generators(@axes, matrix)
+  margin = axis.mapped_generators(@normals, matrix)
   error = Rounding(
     @image_magnitudes(matrix, shift),
     vector.longest(body + margin),
@@ -111,13 +111,6 @@ fn Ellipsoid.image_magnitudes(self, matrix: [Vector], shift: [F64]) -> Vector {
     matrix.size,
     i => vector.dot(matrix[i].map(x => x.abs()), magnitudes) + shift[i].abs(),
   )
-}
-
-fn mapped_generators(axes: [Axis], matrix: [Vector]) -> List<Vector> {
-  axes.map(each => {
-    generator = vector.scaled(each.direction, each.radius)
-    matrix.map(row => vector.dot(row, generator))
-  })
 }
 
 // Lengthens the axes to hold each of their points after it's moved by up to `slip` along each axis.

@@ -47,7 +47,7 @@ pub fn Ellipsoid.moved(self, displacement: [F64]) -> Ellipsoid fails Problem {
   blur = Blur(self, displacement, center)
   if not vector.is_finite(blur.slips) { fail :overflow }
 
-  (body, margin) = (blur.spans[..@rank()], blur.spans[@rank()..])
+  (body, margin) = (blur.outline.duals[..@rank()], blur.outline.duals[@rank()..])
   is_swamped = @axes.any(each => blur.swamps(each)) or blur.leaks(@axes, @normals)
   basis = if is_swamped { blur.new_basis(body, margin) } else { axis.directions(@axes + @normals) }
 
@@ -62,9 +62,8 @@ pub fn Ellipsoid.moved(self, displacement: [F64]) -> Ellipsoid fails Problem {
 
 // What rounding can do to a shape's points when they're moved.
 type Blur {
-  // The shape's spans, how far `contains` goes beyond them, and their reach in each coordinate.
-  spans: List<Axis>,
-  leeway: List<Axis>,
+  // The shape before the move, and how far it reaches in each coordinate.
+  outline: Outline,
   widths: Vector,
 
   // How far a point can slip in each coordinate, as seen from the center.
@@ -77,8 +76,8 @@ type Blur {
 }
 
 fn Blur.new(shape: Ellipsoid, displacement: [F64], center: [F64]) -> Blur {
-  (spans, dimension) = (shape.spans(), center.size)
-  widths = axis.widths(spans, dimension)
+  (outline, dimension) = (shape.outline(), center.size)
+  widths = axis.widths(outline.duals, dimension)
 
   // A sum rounds the center and a point by half an epsilon each, and adding 0 rounds neither.
   slips = List.filled_by(dimension, i => {
@@ -87,10 +86,9 @@ fn Blur.new(shape: Ellipsoid, displacement: [F64], center: [F64]) -> Blur {
 
   places = List.filled_by(dimension, i => if displacement[i] == 0.0 { 0.0 } else { center[i] })
   Blur {
-    leeway: axis.leeway(shape.axes + shape.normals, spans),
     sums: Rounding(List.filled_by(dimension, i => widths[i] + slips[i]), 0.0, dimension),
     own: Rounding.per_coordinate(places, widths, dimension),
-    spans,
+    outline,
     widths,
     slips,
   }
@@ -142,7 +140,7 @@ fn Blur.new_basis(self, body: [Axis], margin: [Axis]) -> List<Vector> {
   // The flat may slant by this error, and is thickened to make up for that. So it's just the slips,
   // where a fit would allow several times as much.
   error = Rounding.per_coordinate(@widths.map(_ => 0.0), @widths, @widths.size).plus(@slips)
-  flat = flat_of(@shadow(body), @shadow(margin), error)
+  flat = Frame.of(@shadow(body), @shadow(margin), error)
 
   (along, across) = (axis.generators(body), axis.generators(margin))
   noise = Rounding(@widths, 0.0, @widths.size)
@@ -181,7 +179,8 @@ fn Blur.reshaped(
   for _ in 0..2 {
     errors = @errors(other, basis)
     t = max(2.0 * max_growth, @unavoidable_share(generators, errors, basis))
-    sum = all_scaled(generators, (1.0 + t).sqrt()) + all_scaled(errors, (1.0 + 1.0 / t).sqrt())
+    sum = vector.all_scaled(generators, (1.0 + t).sqrt())
+      + vector.all_scaled(errors, (1.0 + 1.0 / t).sqrt())
     axes = axis.graded_axes(sum, basis, fixed)
     basis = axis.directions(axes)
   }
@@ -197,12 +196,13 @@ fn Blur.errors(self, other: [Axis], basis: [Vector]) -> List<Vector> {
     .filter(side => side.any(x => x != 0.0))
 
   // A span can be far longer than its projection, and mustn't overflow when it's magnified.
-  others = axis.generators(other).map(each => projected(each, basis))
-  rounding = around_box(@sums.moves()) + around_box(axis.generators(@leeway))
+  others = axis.generators(other).map(each => vector.projected(each, basis))
+  rounding = around_box(@sums.moves()) + around_box(axis.generators(@outline.leeway))
 
   // A sum of ellipsoids fits in the one that their generators make, once each is divided by the
   // root of its weight. The slips get a half, and the other three a sixth each.
-  all_scaled(around_box(slips), (2.0).sqrt()) + all_scaled(others + rounding, (6.0).sqrt())
+  vector.all_scaled(around_box(slips), (2.0).sqrt())
+    + vector.all_scaled(others + rounding, (6.0).sqrt())
 }
 
 // Returns a share, of at most 1, by which it's better to grow all round than to magnify the errors.
@@ -211,7 +211,7 @@ fn Blur.errors(self, other: [Axis], basis: [Vector]) -> List<Vector> {
 fn Blur.unavoidable_share(self, generators: [Vector], errors: [Vector], basis: [Vector]) -> F64 {
   var least = 1.0, foreign = 0.0
   for coordinate in vector.standard_basis(@widths.size) {
-    within = projected(coordinate, basis)
+    within = vector.projected(coordinate, basis)
     (width, error) = (reach(generators, within), reach(errors, within))
     if width > 0.0 { least = min(least, error / width) }
 
@@ -220,11 +220,4 @@ fn Blur.unavoidable_share(self, generators: [Vector], errors: [Vector], basis: [
   }
 
   min(max(least, foreign), 1.0)
-}
-
-// Projects a vector on the span of an orthonormal basis.
-fn projected(a: [F64], basis: [Vector]) -> Vector {
-  var total = List.filled(a.size, 0.0)
-  for each in basis { vector.add_scaled(edit total, each, vector.dot(a, each)) }
-  total
 }

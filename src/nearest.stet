@@ -38,18 +38,7 @@ fn inset(axes: [Axis], error: Rounding, doublings: Int) -> List<Axis> {
 
 fn nearest_within(axes: [Axis], center: [F64], point: [F64]) -> Vector {
   heights = axes.map(each => vector.height(point, center, each.direction))
-  point_at(center, axes, nearest_shares(axes.map(each => each.radius), heights))
-}
-
-// Returns the point that's `shares[i]` radii from the center along each axis.
-fn point_at(center: [F64], axes: [Axis], shares: [F64]) -> Vector {
-  var point = List.filled(center.size, 0.0)
-  for i, each in axes {
-    vector.add_scaled(edit point, each.direction, shares[i] * each.radius)
-  }
-
-  vector.add_scaled(edit point, center, 1.0)
-  point
+  axis.point_at(center, axes, nearest_shares(axes.map(each => each.radius), heights))
 }
 
 // Takes a point's height along each axis, and returns those of the nearest point, in radii.

@@ -4,7 +4,7 @@
 // that of its normals. A search only proposes a direction. The gap along it is then measured from
 // the shapes themselves, less all that rounding could add, so a poor search can't overstate it.
 
-import ./axis { Axis, reach }
+import ./axis { reach }
 import ./problem { Problem }
 import ./rounding { Rounding }
 import ./shape { Ellipsoid }
@@ -61,21 +61,17 @@ fn add_parts(
   edit leeway: List<Vector>,
   edit widths: [F64],
 ) {
-  all = solid.axes + solid.normals
-  spans = axis.duals(all)
-  for axes in [spans[..solid.rank()], spans[solid.rank()..]] {
+  var outline = solid.outline()
+  for axes in [outline.duals[..solid.rank()], outline.duals[solid.rank()..]] {
     if axes.is_empty() { continue }
 
-    parts.push(generators(axes, 1.0))
+    parts.push(axis.generators(axes))
     vector.add_scaled(edit widths, axis.widths(axes, widths.size), 1.0)
   }
 
   // The leeway is only right to first order, and is rounded itself, so it's doubled.
-  leeway += generators(axis.leeway(all, spans), 2.0)
-}
-
-fn generators(axes: [Axis], factor: F64) -> Part {
-  axes.map(each => vector.scaled(each.direction, factor * each.radius))
+  for edit each in outline.leeway { each.radius *= 2.0 }
+  leeway += axis.generators(outline.leeway)
 }
 
 // Returns the pair after the first shape has made this share of a move.

@@ -24,13 +24,13 @@ fn only_picks(row: [F64]) -> Bool { row.all(x => x == 0.0 or x.abs() == 1.0) }
 
 fn Ellipsoid.rescaled(self, matrix: [Vector]) -> Ellipsoid fails Problem {
   center = matrix.map(row => vector.dot(row, @center))
-  body = mapped_generators(@axes, matrix)
-  margin = mapped_generators(@normals, matrix)
+  body = axis.mapped_generators(@axes, matrix)
+  margin = axis.mapped_generators(@normals, matrix)
 
   // Rounding gets no finer below the smallest normal number.
-  before = axis.widths(@axes + @normals, @dimension()).map(x => max(x, F64.smallest_normal()))
+  before = @widths().map(x => max(x, F64.smallest_normal()))
   widths = matrix.map(row => vector.dot(row, before).abs())
-  flat = flat_of(body, margin, Rounding.per_coordinate(center, widths, @dimension()))
+  flat = Frame.of(body, margin, Rounding.per_coordinate(center, widths, @dimension()))
 
   // A product rounds the center and a point by half an epsilon each, and picking rounds neither.
   var moves = Rounding.per_coordinate(center.map(_ => 0.0), widths, @dimension()).moves()
@@ -41,12 +41,12 @@ fn Ellipsoid.rescaled(self, matrix: [Vector]) -> Ellipsoid fails Problem {
   // The map can tip the margin into the new flat, and leave a sliver of the body outside it. The
   // sum of three ellipsoids fits in sqrt(3) times the one that all their generators make.
   all = @axes + @normals
-  rounding = around_box(moves) + around_box(mapped_generators(axis.leeway(all, all), matrix))
-  along = all_scaled(rounding + margin, (3.0).sqrt())
-  across = all_scaled(rounding + body, (3.0).sqrt())
+  rounding = around_box(moves) + around_box(axis.mapped_generators(axis.leeway(all, all), matrix))
+  along = vector.all_scaled(rounding + margin, (3.0).sqrt())
+  across = vector.all_scaled(rounding + body, (3.0).sqrt())
 
   // A coordinate with few digits grows by only about its blur, if the rest may grow by that share.
-  within = vector.standard_basis(center.size).map(each => projected(each, flat.directions))
+  within = vector.standard_basis(center.size).map(each => vector.projected(each, flat.directions))
   blurs = within.map(each => reach(along, each))
   blur = List.filled_by(center.size, i => blurs[i] / (widths[i] + moves[i][i])).max() else 0.0
   assemble(
@@ -54,18 +54,6 @@ fn Ellipsoid.rescaled(self, matrix: [Vector]) -> Ellipsoid fails Problem {
     widened(body, along, flat.directions, blur),
     widened(margin, across, flat.normals, 1.0),
   )
-}
-
-// Finds the flat that the mapped axes span.
-fn flat_of(body: [Vector], margin: [Vector], error: Rounding) -> Frame {
-  // A fit's flat may slant through its points by as much as its margin, and a tip of its ellipsoid
-  // magnifies that by up to the root of the rank. A slant mustn't become a dimension.
-  slant = all_scaled(margin, F64(body.size).sqrt())
-  var frame = Frame(error, slant + error.moves())
-
-  // An overflow counts as flat, so that `assemble` gets to refuse it.
-  frame.fit(body, each => not reach(body, each) > error.along(each) + reach(slant, each))
-  frame
 }
 
 // Returns axes that hold each point of the generators' ellipsoid after it's moved within that of
@@ -79,8 +67,8 @@ fn widened(generators: [Vector], slips: [Vector], basis: [Vector], blur: F64) ->
 
   // A slip can be far longer than its projection, and mustn't overflow when it's magnified.
   scale = if vector.longest(slips) > 1e290 { (1.0).ldexp(-64) } else { 1.0 }
-  sum = all_scaled(generators, scale * (1.0 + t).sqrt())
-    + all_scaled(slips, scale * (1.0 + 1.0 / t).sqrt())
+  sum = vector.all_scaled(generators, scale * (1.0 + t).sqrt())
+    + vector.all_scaled(slips, scale * (1.0 + 1.0 / t).sqrt())
 
   axis.graded_axes(sum, basis, []).map(each => Axis { ..each, radius: each.radius / scale })
 }
@@ -94,8 +82,4 @@ fn growth_for_bands(axes: [Axis], pads: [F64]) -> F64 {
 }
 
 // Returns the generators of the ellipsoid through the corners of a box.
-fn around_box(sides: [Vector]) -> List<Vector> { all_scaled(sides, F64(sides.size).sqrt()) }
-
-fn all_scaled(vectors: [Vector], factor: F64) -> List<Vector> {
-  vectors.map(each => vector.scaled(each, factor))
-}
+fn around_box(sides: [Vector]) -> List<Vector> { vector.all_scaled(sides, F64(sides.size).sqrt()) }

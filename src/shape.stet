@@ -67,6 +67,22 @@ fn unit_ball_volume(dimension: Size) -> F64 {
   volume
 }
 
+// Returns how far the axes and normals together reach from the center in each coordinate.
+fn Ellipsoid.widths(self) -> Vector { axis.widths(@axes + @normals, @dimension()) }
+
+// Returns the duals of the axes and then of the normals. They lead to the points that `contains`
+// accepts, so a pair's shares are of these.
+fn Ellipsoid.duals(self) -> List<Axis> { axis.duals(@axes + @normals) }
+
+// All that a shape's `contains` accepts: its duals, and how far a point may go beyond each.
+internal data Outline { duals: List<Axis>, leeway: List<Axis> }
+
+internal fn Ellipsoid.outline(self) -> Outline {
+  all = @axes + @normals
+  duals = axis.duals(all)
+  Outline { leeway: axis.leeway(all, duals), duals }
+}
+
 // Returns the ellipsoid that has the weighted mean and covariance of the supporting points, scaled
 // until it holds all of `points`. The supporting points have to span the flat.
 pub fn around(points: [Vector], span: Span, support: [Support]) -> Ellipsoid fails Problem {

@@ -111,11 +111,12 @@ fn Ellipsoid.within_flat(
   margin = axis.generators(@normals + other.normals)
   if dwarfs(body, margin + error.moves()) { return none }
 
-  flat = flat_of(body, margin, error)
+  flat = Frame.of(body, margin, error)
   if flat.normals.is_empty() { return none }
 
   level = steps.filter_map(step => {
-    plane = try start.plane_along(try vector.unit(projected(step.direction, flat.directions)))
+    plane =
+      try start.plane_along(try vector.unit(vector.projected(step.direction, flat.directions)))
     Step.of(min(plane.safe_share(displacement), reached), plane, displacement)
   })
 

@@ -41,6 +41,10 @@ pub fn difference(a: [F64], b: [F64]) -> Vector {
 
 pub fn scaled(a: [F64], factor: F64) -> Vector { a.map(x => x * factor) }
 
+pub fn all_scaled(vectors: [Vector], factor: F64) -> List<Vector> {
+  vectors.map(each => scaled(each, factor))
+}
+
 // Scales by a power of two, so that products with the result neither overflow nor underflow.
 pub fn near_unit(a: [F64]) -> Vector {
   (_, exponent) = (a.map(x => x.abs()).max() else 0.0).frexp()
@@ -63,6 +67,13 @@ pub fn add_scaled(edit total: [F64], a: [F64], factor: F64) {
   require total.size == a.size
 
   for i, x in a { total[i] += x * factor }
+}
+
+// Projects a vector on the span of an orthonormal basis.
+pub fn projected(a: [F64], basis: [Vector]) -> Vector {
+  var total = List.filled(a.size, 0.0)
+  for each in basis { add_scaled(edit total, each, dot(a, each)) }
+  total
 }
 
 // Turns two vectors in the plane that they span, so that `a` moves toward `b`.
