@@ -122,7 +122,8 @@ fn Ellipsoid.point_inside(self, shares: [F64]) -> Vector {
   // The axes and normals move in separately, so that a narrow normal costs a wide axis nothing.
   var along = -4, across = -4
   for _ in 0..128 {
-    within = inset(spans[..@rank()], error, along) + inset(spans[@rank()..], error, across)
+    within =
+      padding.inset(spans[..@rank()], error, along) + padding.inset(spans[@rank()..], error, across)
     point = axis.point_at(@center, within, shares)
     if @contains(point) and vector.is_finite(point) { return point }
     if not squared_gauge(@axes, @center, point) <= 1.0 { along += 1 }

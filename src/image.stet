@@ -41,8 +41,8 @@ fn Ellipsoid.image(self, matrix: [Vector], shift: [F64]) -> Ellipsoid fails Prob
   // The map can tip the margin into the new flat, and leave a sliver of the body outside it.
   assemble(
     center,
-    padded(axes, direction => error.along(direction) + reach(margin, direction)),
-    padded(normals, direction => error.along(direction) + reach(body, direction)),
+    padding.along_axes(axes, direction => error.along(direction) + reach(margin, direction)),
+    padding.along_axes(normals, direction => error.along(direction) + reach(body, direction)),
   )
 }
 
@@ -111,25 +111,4 @@ fn Ellipsoid.image_magnitudes(self, matrix: [Vector], shift: [F64]) -> Vector {
     matrix.size,
     i => vector.dot(matrix[i].map(x => x.abs()), magnitudes) + shift[i].abs(),
   )
-}
-
-// Lengthens the axes to hold each of their points after it's moved by up to `slip` along each axis.
-fn padded(axes: [Axis], slip: fn([F64]) -> F64) -> List<Axis> {
-  // The moves fill a box, and these are the radii of the ellipsoid through its corners.
-  pads = axes.map(each => F64(axes.size).sqrt() * slip(each.direction))
-  t = growth(axes, pads, 0.0) else return []
-  List.filled_by(axes.size, i => {
-    Axis { ..axes[i], radius: (1.0 + t).sqrt() * axes[i].radius.hypot(pads[i] / t.sqrt()) }
-  })
-}
-
-// For any t > 0, the sum of two ellipsoids fits in radii of sqrt((1 + t) (r^2 + pad^2 / t)). This
-// chooses t, unless there are no axes.
-//
-// The highest ratio is about the best t for the volume. The square root keeps a thin axis from
-// lengthening the others by more than sqrt(widest * longest), or by the share `allowed`.
-fn growth(axes: [Axis], pads: [F64], allowed: F64) -> F64? {
-  highest = try List.filled_by(axes.size, i => pads[i] / axes[i].radius).max()
-  (widest, longest) = (try pads.max(), try axes.map(each => each.radius).max())
-  min(min(highest, max((widest / longest).sqrt(), allowed)), 1.0)
 }

@@ -8,7 +8,8 @@ part of shape
 
 // To hold a slip of the share s of one coordinate, an ellipsoid can grow by s all round. Or its
 // other coordinates can grow by a smaller share g, while that one takes a slip that's magnified by
-// 1 / sqrt(2 g). These are the values of g. Normals are only rounding, so they can spare more.
+// 1 / sqrt(2 g), which makes padding.stet's t twice g. These are the values of g. Normals are only
+// rounding, so they can spare more.
 const max_axis_growth = 5e-5
 const max_normal_growth = 5e-3
 
@@ -155,11 +156,7 @@ fn Blur.scaled(self, axes: [Axis], max_growth: F64) -> List<Axis>? {
     (@slip_along(each.direction) + @sums.along(each.direction)) / each.radius
   }))
 
-  if not share <= max_growth { return none }
-
-  // The slack outweighs the rounding in `contains`, and `nextafter` that of a subnormal radius.
-  factor = (1.0 + share) * (1.0 + F64(axes.size + 4) * F64.epsilon())
-  axes.map(each => Axis { ..each, radius: (each.radius * factor).nextafter(F64.infinity()) })
+  if share <= max_growth { padding.stretched(axes, 1.0 + share) } else { none }
 }
 
 // Returns axes in the span of `flat` that hold the `own` spans, wherever rounding and the `other`
@@ -179,9 +176,7 @@ fn Blur.reshaped(
   for _ in 0..2 {
     errors = @errors(other, basis)
     t = max(2.0 * max_growth, @unavoidable_share(generators, errors, basis))
-    sum = vector.all_scaled(generators, (1.0 + t).sqrt())
-      + vector.all_scaled(errors, (1.0 + 1.0 / t).sqrt())
-    axes = axis.graded_axes(sum, basis, fixed)
+    axes = axis.graded_axes(padding.around_sum(generators, errors, t), basis, fixed)
     basis = axis.directions(axes)
   }
 
@@ -197,12 +192,12 @@ fn Blur.errors(self, other: [Axis], basis: [Vector]) -> List<Vector> {
 
   // A span can be far longer than its projection, and mustn't overflow when it's magnified.
   others = axis.generators(other).map(each => vector.projected(each, basis))
-  rounding = around_box(@sums.moves()) + around_box(axis.generators(@outline.leeway))
+  rounding =
+    padding.around_box(@sums.moves()) + padding.around_box(axis.generators(@outline.leeway))
 
-  // A sum of ellipsoids fits in the one that their generators make, once each is divided by the
-  // root of its weight. The slips get a half, and the other three a sixth each.
-  vector.all_scaled(around_box(slips), (2.0).sqrt())
-    + vector.all_scaled(others + rounding, (6.0).sqrt())
+  // The slips get half of the weight, and the other three terms a sixth each.
+  padding.weighted(padding.around_box(slips), one_in: 2)
+    + padding.weighted(others + rounding, one_in: 6)
 }
 
 // Returns a share, of at most 1, by which it's better to grow all round than to magnify the errors.

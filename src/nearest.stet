@@ -20,20 +20,12 @@ pub fn Ellipsoid.nearest_point(self, point: [F64]) -> List<F64> fails Problem {
   // At worst no axis is left, and the answer is the center.
   error = Rounding.per_coordinate(@center, axis.widths(@axes, @dimension()), @dimension())
   for doublings in -4..64 {
-    axes = inset(@axes, error, doublings).filter(each => each.radius > 0.0)
+    axes = padding.inset(@axes, error, doublings).filter(each => each.radius > 0.0)
     nearest = nearest_within(axes, @center, point)
     if @contains(nearest) { return nearest }
   }
 
   panic("an ellipsoid doesn't contain its center")
-}
-
-// Shortens each axis by its rounding, doubled this many times, until nothing is left of it.
-fn inset(axes: [Axis], error: Rounding, doublings: Int) -> List<Axis> {
-  axes.map(each => Axis {
-    ..each,
-    radius: max(each.radius - error.along(each.direction).ldexp(doublings), 0.0),
-  })
 }
 
 fn nearest_within(axes: [Axis], center: [F64], point: [F64]) -> Vector {

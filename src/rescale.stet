@@ -4,10 +4,6 @@
 
 part of shape
 
-// A thin band may widen by this many times the slip across it. Keeping to that costs the ranges at
-// most 3%, and a lower number would cost them more.
-const max_band_slips = 4.0
-
 // Returns whether each new coordinate is a different old one, times a nonzero factor.
 fn only_rescales(matrix: [Vector]) -> Bool {
   var columns = List<Size>()
@@ -38,12 +34,13 @@ fn Ellipsoid.rescaled(self, matrix: [Vector]) -> Ellipsoid fails Problem {
     if not only_picks(row) { moves[i][i] += F64.epsilon() * center[i].abs() }
   }
 
-  // The map can tip the margin into the new flat, and leave a sliver of the body outside it. The
-  // sum of three ellipsoids fits in sqrt(3) times the one that all their generators make.
+  // The map can tip the margin into the new flat, and leave a sliver of the body outside it. Each
+  // is one term of three, beside the two boxes of rounding.
   all = @axes + @normals
-  rounding = around_box(moves) + around_box(axis.mapped_generators(axis.leeway(all, all), matrix))
-  along = vector.all_scaled(rounding + margin, (3.0).sqrt())
-  across = vector.all_scaled(rounding + body, (3.0).sqrt())
+  rounding = padding.around_box(moves)
+    + padding.around_box(axis.mapped_generators(axis.leeway(all, all), matrix))
+  along = padding.weighted(rounding + margin, one_in: 3)
+  across = padding.weighted(rounding + body, one_in: 3)
 
   // A coordinate with few digits grows by only about its blur, if the rest may grow by that share.
   within = vector.standard_basis(center.size).map(each => vector.projected(each, flat.directions))
@@ -51,35 +48,7 @@ fn Ellipsoid.rescaled(self, matrix: [Vector]) -> Ellipsoid fails Problem {
   blur = List.filled_by(center.size, i => blurs[i] / (widths[i] + moves[i][i])).max() else 0.0
   assemble(
     center,
-    widened(body, along, flat.directions, blur),
-    widened(margin, across, flat.normals, 1.0),
+    padding.with_new_axes(body, along, flat.directions, blur),
+    padding.with_new_axes(margin, across, flat.normals, 1.0),
   )
 }
-
-// Returns axes that hold each point of the generators' ellipsoid after it's moved within that of
-// the slips, as projected on the span of `basis`. Unlike `padded`, it adds the slips before it
-// chooses the axes, so widening a thin axis doesn't widen a narrow coordinate that slopes with it.
-fn widened(generators: [Vector], slips: [Vector], basis: [Vector], blur: F64) -> List<Axis> {
-  axes = principal_axes(generators, copy basis)
-  pads = axes.map(each => reach(slips, each.direction))
-  for_ranges = growth(axes, pads, blur) else return []
-  t = max(for_ranges, growth_for_bands(axes, pads))
-
-  // A slip can be far longer than its projection, and mustn't overflow when it's magnified.
-  scale = if vector.longest(slips) > 1e290 { (1.0).ldexp(-64) } else { 1.0 }
-  sum = vector.all_scaled(generators, scale * (1.0 + t).sqrt())
-    + vector.all_scaled(slips, scale * (1.0 + 1.0 / t).sqrt())
-
-  axis.graded_axes(sum, basis, []).map(each => Axis { ..each, radius: each.radius / scale })
-}
-
-// Returns the least t, as in `growth`, that keeps every band within `max_band_slips` of its width.
-// A smaller one would spare the long axes, but magnify the slips.
-fn growth_for_bands(axes: [Axis], pads: [F64]) -> F64 {
-  // No band's slip is more than this share of its width, and units don't change the share.
-  share = vector.length(List.filled_by(axes.size, i => pads[i] / axes[i].radius))
-  1.0 / (max_band_slips * (max_band_slips + 2.0 / share))
-}
-
-// Returns the generators of the ellipsoid through the corners of a box.
-fn around_box(sides: [Vector]) -> List<Vector> { vector.all_scaled(sides, F64(sides.size).sqrt()) }

@@ -6,6 +6,7 @@ import math { tau }
 import ./axis { Axis, principal_axes, reach, squared_gauge }
 import ./equations { Equations }
 import ./frame { Frame }
+import ./padding
 import ./pair { Pair, Plane }
 import ./problem { Problem }
 import ./rounding { Rounding }
@@ -130,10 +131,7 @@ fn weighted_mean(points: [Vector], support: [Support]) -> Vector {
 fn grown_to_hold(axes: [Axis], center: [F64], points: [Vector]) -> List<Axis> {
   var worst = 1.0
   for point in points { worst = max(worst, squared_gauge(axes, center, point)) }
-
-  // The slack outweighs the rounding in `contains`, and `nextafter` that of a subnormal radius.
-  factor = worst.sqrt() * (1.0 + F64(axes.size + 4) * F64.epsilon())
-  axes.map(each => Axis { ..each, radius: (each.radius * factor).nextafter(F64.infinity()) })
+  padding.stretched(axes, worst.sqrt())
 }
 
 fn assemble(take center: Vector, take axes: List<Axis>, take normals: List<Axis>) -> Ellipsoid
