@@ -116,7 +116,7 @@ fn own_shares(shares: [F64], dimension: Size) -> (Vector, Vector) {
 // Returns the point that's these many radii along each axis and normal, once it's been moved in far
 // enough to pass `contains`. At worst that's the center.
 fn Ellipsoid.point_inside(self, shares: [F64]) -> Vector {
-  error = Rounding.per_coordinate(@center, @widths(), @dimension())
+  error = Rounding.of_points(@center, @widths(), @dimension())
   spans = @duals()
 
   // The axes and normals move in separately, so that a narrow normal costs a wide axis nothing.

@@ -27,7 +27,7 @@ fn Ellipsoid.image(self, matrix: [Vector], shift: [F64]) -> Ellipsoid fails Prob
   center = List.filled_by(matrix.size, i => vector.dot(matrix[i], @center) + shift[i])
   body = axis.mapped_generators(@axes, matrix)
   margin = axis.mapped_generators(@normals, matrix)
-  error = Rounding(
+  error = Rounding.of_mixed_image(
     @image_magnitudes(matrix, shift),
     vector.longest(body + margin),
     @dimension() + matrix.size,

@@ -87,8 +87,8 @@ fn Blur.new(shape: Ellipsoid, displacement: [F64], center: [F64]) -> Blur {
 
   places = List.filled_by(dimension, i => if displacement[i] == 0.0 { 0.0 } else { center[i] })
   Blur {
-    sums: Rounding(List.filled_by(dimension, i => widths[i] + slips[i]), 0.0, dimension),
-    own: Rounding.per_coordinate(places, widths, dimension),
+    sums: Rounding.of_sum(List.filled_by(dimension, i => widths[i] + slips[i])),
+    own: Rounding.of_points(places, widths, dimension),
     outline,
     widths,
     slips,
@@ -140,11 +140,11 @@ fn Blur.shadow(self, axes: [Axis]) -> List<Vector> {
 fn Blur.new_basis(self, body: [Axis], margin: [Axis]) -> List<Vector> {
   // The flat may slant by this error, and is thickened to make up for that. So it's just the slips,
   // where a fit would allow several times as much.
-  error = Rounding.per_coordinate(@widths.map(_ => 0.0), @widths, @widths.size).plus(@slips)
+  error = Rounding.of_offsets(@widths, @widths.size).plus(@slips)
   flat = Frame.of(@shadow(body), @shadow(margin), error)
 
   (along, across) = (axis.generators(body), axis.generators(margin))
-  noise = Rounding(@widths, 0.0, @widths.size)
+  noise = Rounding.of_sum(@widths)
   flat.directions + (flat.undecided + flat.normals).sorted_by(each => {
     -reach(along, each) / (reach(across, each) + noise.along(each))
   })

@@ -18,7 +18,7 @@ pub fn Ellipsoid.nearest_point(self, point: [F64]) -> List<F64> fails Problem {
 
   // A point on the boundary may round to one outside it, so this aims further in until it doesn't.
   // At worst no axis is left, and the answer is the center.
-  error = Rounding.per_coordinate(@center, axis.widths(@axes, @dimension()), @dimension())
+  error = Rounding.of_points(@center, axis.widths(@axes, @dimension()), @dimension())
   for doublings in -4..64 {
     axes = padding.inset(@axes, error, doublings).filter(each => each.radius > 0.0)
     nearest = nearest_within(axes, @center, point)

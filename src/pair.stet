@@ -88,8 +88,7 @@ pub fn Pair.moved(self, displacement: [F64], share: F64) -> Pair {
 // Returns a share of a move that the first shape can make without closing the gap. It's infinite if
 // the move leads away from the plane.
 pub fn Plane.safe_share(self, displacement: [F64]) -> F64 {
-  speed = dot(@direction, displacement)
-    + Rounding.new(displacement, 0.0, displacement.size).along(@direction)
+  speed = dot(@direction, displacement) + Rounding.of_sum(displacement).along(@direction)
 
   if speed <= 0.0 { F64.infinity() } else { (@gap / speed).nextafter(0.0) }
 }
@@ -124,7 +123,7 @@ fn is_settled(found: Split) -> Bool {
 fn Pair.blur(self) -> List<Vector> {
   // A long move is as good as a width, or the coordinates' roundings could get too far apart.
   widths = List.filled_by(@widths.size, i => @widths[i] + F64.epsilon() * @magnitudes[i])
-  @leeway + Rounding.per_coordinate(@magnitudes, widths, widths.size).moves()
+  @leeway + Rounding.of_points(@magnitudes, widths, widths.size).moves()
 }
 
 // Returns by how much the gap along each unit vector is wider than a search needs, to be sure of

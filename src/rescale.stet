@@ -26,10 +26,10 @@ fn Ellipsoid.rescaled(self, matrix: [Vector]) -> Ellipsoid fails Problem {
   // Rounding gets no finer below the smallest normal number.
   before = @widths().map(x => max(x, F64.smallest_normal()))
   widths = matrix.map(row => vector.dot(row, before).abs())
-  flat = Frame.of(body, margin, Rounding.per_coordinate(center, widths, @dimension()))
+  flat = Frame.of(body, margin, Rounding.of_points(center, widths, @dimension()))
 
   // A product rounds the center and a point by half an epsilon each, and picking rounds neither.
-  var moves = Rounding.per_coordinate(center.map(_ => 0.0), widths, @dimension()).moves()
+  var moves = Rounding.of_offsets(widths, @dimension()).moves()
   for i, row in matrix {
     if not only_picks(row) { moves[i][i] += F64.epsilon() * center[i].abs() }
   }

@@ -9,10 +9,10 @@ const max_width_ratio = 1e100
 // `errors` has a distance for each coordinate, and `floor` is one that applies in every direction.
 pub type Rounding { errors: List<F64>, floor: F64 }
 
-// Describes a shape that reaches `widths` from `place`. Each coordinate is rounded on its own
+// The rounding of points that reach `widths` from `place`. Each coordinate is rounded on its own
 // scale, so a large or wide one doesn't blur the rest. That takes directions that are as accurate
 // as a Frame's. `terms` is the length of the sums that its coordinates came from.
-pub fn Rounding.per_coordinate(place: [F64], widths: [F64], terms: Size) -> Rounding {
+pub fn Rounding.of_points(place: [F64], widths: [F64], terms: Size) -> Rounding {
   share = relative_error(terms)
   Rounding {
     errors: List.filled_by(place.size, i => share * place[i].abs() + share * widths[i]),
@@ -20,14 +20,28 @@ pub fn Rounding.per_coordinate(place: [F64], widths: [F64], terms: Size) -> Roun
   }
 }
 
-// Describes a shape whose coordinates are no larger than `magnitudes`, and whose width is `size`.
-// Its directions may be off by a rounding error either way, which blurs every coordinate by a share
-// of the size.
-pub fn Rounding.new(magnitudes: [F64], size: F64, terms: Size) -> Rounding {
+// The rounding of just such points' offsets from their center, wherever that is.
+pub fn Rounding.of_offsets(widths: [F64], terms: Size) -> Rounding {
+  Rounding.of_points(widths.map(_ => 0.0), widths, terms)
+}
+
+// The rounding of an image under a map that mixes coordinates. They're no larger than `magnitudes`,
+// and its width is `size`. Its directions may be off by a rounding error either way, which blurs
+// every coordinate by a share of the size.
+pub fn Rounding.of_mixed_image(magnitudes: [F64], size: F64, terms: Size) -> Rounding {
   share = relative_error(terms)
   Rounding {
     errors: magnitudes.map(magnitude => share * magnitude.abs()),
     floor: share * max(size, F64.smallest_normal()),
+  }
+}
+
+// The rounding of a sum, such as a dot product, that has a term of this size for each coordinate.
+pub fn Rounding.of_sum(magnitudes: [F64]) -> Rounding {
+  share = relative_error(magnitudes.size)
+  Rounding {
+    errors: magnitudes.map(magnitude => share * magnitude.abs()),
+    floor: share * F64.smallest_normal(),
   }
 }
 

@@ -26,7 +26,7 @@ pub fn Span.of(points: [Vector]) -> Span? {
   (first, _) = try farthest(points, points[0], vector.standard_basis(points[0].size))
   origin = points[first]
   widths = try widths_from(origin, points)
-  rounding = Rounding.per_coordinate(origin, widths, origin.size)
+  rounding = Rounding.of_points(origin, widths, origin.size)
   span = try grow(points, first, rounding, Frame(rounding, uneven_noise(origin, widths)))
   without_false_corners(span, points)
 }
@@ -106,7 +106,7 @@ fn uneven_noise(origin: [F64], widths: [F64]) -> List<Vector> {
     if widths[i] / 16.0 > origin[i].abs() + narrowest { widths[i] } else { 0.0 }
   })
 
-  Rounding.per_coordinate(origin, uneven, origin.size).moves()
+  Rounding.of_points(origin, uneven, origin.size).moves()
 }
 
 // Returns the index of the point that's farthest from a flat, and its distance.

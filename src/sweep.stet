@@ -102,7 +102,7 @@ fn Ellipsoid.within_flat(
 
   reached = try steps.map(step => step.share).max()
   spans = List.filled_by(displacement.size, i => start.offset[i].abs() + start.widths[i])
-  error = Rounding.per_coordinate(other.center, spans, spans.size)
+  error = Rounding.of_points(other.center, spans, spans.size)
 
   // A long move is cut down to the pair's size, or its rounding would count as a dimension.
   longest = List.filled_by(spans.size, i => displacement[i].abs() / spans[i]).max() else 0.0
@@ -153,7 +153,7 @@ fn Ellipsoid.stop_short(
     if displacement[i] == 0.0 { 0.0 } else { other.center[i].abs() + start.widths[i] }
   })
 
-  (slips, directions) = (Rounding(places, 0.0, places.size), steps.map(step => step.direction))
+  (slips, directions) = (Rounding.of_sum(places), steps.map(step => step.direction))
   var share = steps.map(step => step.share).max() else return at_once
   var gaps = start.moved(displacement, share).spare_gaps(directions)
   for tries in 0..max_tries {
