@@ -9,8 +9,8 @@ import ./vector { Vector, dot, length }
 // A unit vector, and how far the ellipsoid reaches from its center along it.
 pub data Axis { direction: List<F64>, radius: F64 }
 
-// Jacobi's method needs about ten sweeps. The limit only ends one that's chasing rounding errors.
-const max_sweeps = 60
+// Jacobi's method needs about ten rounds. The limit only ends one that's chasing rounding errors.
+const max_rounds = 60
 
 // Each pass of it gains about 16 digits in a short axis's direction, and it sees at most 140.
 const max_passes = 10
@@ -82,19 +82,19 @@ pub fn duals(axes: [Axis]) -> List<Axis> {
   duals
 }
 
-// Returns how much further along each of `spans` a point may be than `squared_gauge` finds it to
-// be, given all of a shape's axes and normals. Its sums are rounded, and a move along one of the
-// spans has some height along the other axes. The spans are those axes, or their duals.
-pub fn leeway(axes: [Axis], spans: [Axis]) -> List<Axis> {
+// Takes all of a shape's axes and normals, and as `guides` either those or their duals. Returns how
+// much further along each guide a point may be than `squared_gauge` finds it to be. Its sums are
+// rounded, and a move along one guide has some height along the other axes.
+pub fn leeway(axes: [Axis], guides: [Axis]) -> List<Axis> {
   errors = vector.scaled(widths(axes, axes.size), F64(axes.size + 2) * F64.epsilon())
   List.filled_by(axes.size, i => {
     direction = axes[i].direction
     var radius = dot(direction.map(x => x.abs()), errors)
-    for j, span in spans {
-      radius += (dot(direction, span.direction) - F64(Int(i == j))).abs() * span.radius
+    for j, guide in guides {
+      radius += (dot(direction, guide.direction) - F64(Int(i == j))).abs() * guide.radius
     }
 
-    Axis { direction: spans[i].direction, radius }
+    Axis { direction: guides[i].direction, radius }
   })
 }
 
@@ -114,8 +114,8 @@ pub fn principal_axes(generators: [Vector], take basis: List<Vector>) -> List<Ax
 
     // A row is only noise once it has lost all of its own digits, or its square would underflow.
     floors = rows.map(row => max(1e-40 * dot(row, row), 1e-280))
-    for _ in 0..max_sweeps {
-      if not sweep(edit rows, floors, edit basis) { break }
+    for _ in 0..max_rounds {
+      if not turn_each_pair(edit rows, floors, edit basis) { break }
     }
   }
 
@@ -196,7 +196,7 @@ fn straightened(take basis: List<Vector>, fixed: [Vector]) -> List<Vector> {
 
 // Makes each pair of rows perpendicular in turn, and turns the basis with them. Returns whether any
 // pair needed it. A row is left alone once its squared length is under its floor.
-fn sweep(edit rows: [Vector], floors: [F64], edit basis: [Vector]) -> Bool {
+fn turn_each_pair(edit rows: [Vector], floors: [F64], edit basis: [Vector]) -> Bool {
   var has_turned = false
   for j in 0..rows.size {
     for i in 0..j {

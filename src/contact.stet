@@ -117,13 +117,13 @@ fn own_shares(shares: [F64], dimension: Size) -> (Vector, Vector) {
 // enough to pass `contains`. At worst that's the center.
 fn Ellipsoid.point_inside(self, shares: [F64]) -> Vector {
   error = Rounding.of_points(@center, @widths(), @dimension())
-  spans = @duals()
+  duals = @duals()
 
   // The axes and normals move in separately, so that a narrow normal costs a wide axis nothing.
   var along = -4, across = -4
   for _ in 0..128 {
     within =
-      padding.inset(spans[..@rank()], error, along) + padding.inset(spans[@rank()..], error, across)
+      padding.inset(duals[..@rank()], error, along) + padding.inset(duals[@rank()..], error, across)
     point = axis.point_at(@center, within, shares)
     if @contains(point) and vector.is_finite(point) { return point }
     if not squared_gauge(@axes, @center, point) <= 1.0 { along += 1 }

@@ -45,24 +45,28 @@ pub fn Ellipsoid.moved(self, displacement: [F64]) -> Ellipsoid fails Problem {
   if displacement.all(x => x == 0.0) { return self }
 
   center = List.filled_by(@center.size, i => @center[i] + displacement[i])
-  blur = Blur(self, displacement, center)
-  if not vector.is_finite(blur.slips) { fail :overflow }
+  slippage = Slippage(self, displacement, center)
+  if not vector.is_finite(slippage.slips) { fail :overflow }
 
-  (body, margin) = (blur.outline.duals[..@rank()], blur.outline.duals[@rank()..])
-  is_swamped = @axes.any(each => blur.swamps(each)) or blur.leaks(@axes, @normals)
-  basis = if is_swamped { blur.new_basis(body, margin) } else { axis.directions(@axes + @normals) }
+  (body, margin) = (slippage.outline.duals[..@rank()], slippage.outline.duals[@rank()..])
+  is_swamped = @axes.any(each => slippage.swamps(each)) or slippage.leaks(@axes, @normals)
+  basis = if is_swamped {
+    slippage.new_basis(body, margin)
+  } else {
+    axis.directions(@axes + @normals)
+  }
 
   // The old axes and normals are no use for a new flat.
-  axes = (if is_swamped { none } else { blur.scaled(@axes, max_axis_growth) })
-    else blur.reshaped(body, margin, basis[..@rank()], [], max_axis_growth)
-  normals = (if is_swamped { none } else { blur.scaled(@normals, max_normal_growth) })
-    else blur.reshaped(margin, body, basis[@rank()..], axis.directions(axes), max_normal_growth)
+  axes = (if is_swamped { none } else { slippage.scaled(@axes, max_axis_growth) })
+    else slippage.reshaped(body, margin, basis[..@rank()], [], max_axis_growth)
+  normals = (if is_swamped { none } else { slippage.scaled(@normals, max_normal_growth) })
+    else slippage.reshaped(margin, body, basis[@rank()..], axis.directions(axes), max_normal_growth)
 
   assemble(center, axes, normals)
 }
 
 // What rounding can do to a shape's points when they're moved.
-type Blur {
+type Slippage {
   // The shape before the move, and how far it reaches in each coordinate.
   outline: Outline,
   widths: Vector,
@@ -76,7 +80,7 @@ type Blur {
   own: Rounding,
 }
 
-fn Blur.new(shape: Ellipsoid, displacement: [F64], center: [F64]) -> Blur {
+fn Slippage.new(shape: Ellipsoid, displacement: [F64], center: [F64]) -> Slippage {
   (outline, dimension) = (shape.outline(), center.size)
   widths = axis.widths(outline.duals, dimension)
 
@@ -86,7 +90,7 @@ fn Blur.new(shape: Ellipsoid, displacement: [F64], center: [F64]) -> Blur {
   })
 
   places = List.filled_by(dimension, i => if displacement[i] == 0.0 { 0.0 } else { center[i] })
-  Blur {
+  Slippage {
     sums: Rounding.of_sum(List.filled_by(dimension, i => widths[i] + slips[i])),
     own: Rounding.of_points(places, widths, dimension),
     outline,
@@ -96,20 +100,22 @@ fn Blur.new(shape: Ellipsoid, displacement: [F64], center: [F64]) -> Blur {
 }
 
 // Returns how far a point can slip along a unit vector.
-fn Blur.slip_along(self, direction: [F64]) -> F64 {
+fn Slippage.slip_along(self, direction: [F64]) -> F64 {
   vector.dot(direction.map(x => x.abs()), @slips)
 }
 
 // Returns whether a move leaves a coordinate with next to no digits. Units don't change that.
-fn Blur.has_lost(self, i: Size) -> Bool { min_slips * @slips[i] > @widths[i] }
+fn Slippage.has_lost(self, i: Size) -> Bool { min_slips * @slips[i] > @widths[i] }
 
 // Returns whether a move leaves an axis with next to no digits. A flat that still sloped along it
 // would spread its blur to coordinates that have all of theirs.
-fn Blur.swamps(self, each: Axis) -> Bool { min_slips * @slip_along(each.direction) > each.radius }
+fn Slippage.swamps(self, each: Axis) -> Bool {
+  min_slips * @slip_along(each.direction) > each.radius
+}
 
 // Returns whether a lost coordinate's slip would run along the flat's slope into one that isn't
 // lost, by more than the flat's thickness there already.
-fn Blur.leaks(self, axes: [Axis], normals: [Axis]) -> Bool {
+fn Slippage.leaks(self, axes: [Axis], normals: [Axis]) -> Bool {
   dimension = @slips.size
   for i in 0..dimension {
     if not @has_lost(i) { continue }
@@ -128,7 +134,7 @@ fn Blur.leaks(self, axes: [Axis], normals: [Axis]) -> Bool {
 }
 
 // Returns the generators of the axes' shadow on the coordinates that aren't lost.
-fn Blur.shadow(self, axes: [Axis]) -> List<Vector> {
+fn Slippage.shadow(self, axes: [Axis]) -> List<Vector> {
   axis.generators(axes).map(each => {
     List.filled_by(each.size, i => if @has_lost(i) { 0.0 } else { each[i] })
   })
@@ -137,7 +143,7 @@ fn Blur.shadow(self, axes: [Axis]) -> List<Vector> {
 // Returns the directions of the flat that the body's shadow spans, and then its normals, of which
 // each lost coordinate is one. The normals in which the body had some width come first, since they
 // have to make up its rank.
-fn Blur.new_basis(self, body: [Axis], margin: [Axis]) -> List<Vector> {
+fn Slippage.new_basis(self, body: [Axis], margin: [Axis]) -> List<Vector> {
   // The flat may slant by this error, and is thickened to make up for that. So it's just the slips,
   // where a fit would allow several times as much.
   error = Rounding.of_offsets(@widths, @widths.size).plus(@slips)
@@ -151,7 +157,7 @@ fn Blur.new_basis(self, body: [Axis], margin: [Axis]) -> List<Vector> {
 }
 
 // Lengthens all the axes by the same share, unless that's more than `max_growth`.
-fn Blur.scaled(self, axes: [Axis], max_growth: F64) -> List<Axis>? {
+fn Slippage.scaled(self, axes: [Axis], max_growth: F64) -> List<Axis>? {
   share = vector.length(axes.map(each => {
     (@slip_along(each.direction) + @sums.along(each.direction)) / each.radius
   }))
@@ -159,10 +165,10 @@ fn Blur.scaled(self, axes: [Axis], max_growth: F64) -> List<Axis>? {
   if share <= max_growth { padding.stretched(axes, 1.0 + share) } else { none }
 }
 
-// Returns axes in the span of `flat` that hold the `own` spans, wherever rounding and the `other`
-// spans may take a point. They're perpendicular to `fixed`. Only the coordinates that are blurred
+// Returns axes in the span of `flat` that hold the `own` duals, wherever rounding and the `other`
+// duals may take a point. They're perpendicular to `fixed`. Only the coordinates that are blurred
 // grow by more than `max_growth`.
-fn Blur.reshaped(
+fn Slippage.reshaped(
   self,
   own: [Axis],
   other: [Axis],
@@ -170,7 +176,7 @@ fn Blur.reshaped(
   fixed: [Vector],
   max_growth: F64,
 ) -> List<Axis> {
-  // Straightening can move the basis a little, so the other spans are measured again after it.
+  // Straightening can move the basis a little, so the other duals are measured again after it.
   generators = axis.generators(own)
   var basis = copy flat, axes = List<Axis>()
   for _ in 0..2 {
@@ -183,14 +189,14 @@ fn Blur.reshaped(
   axes
 }
 
-// Returns the generators of an ellipsoid that holds all that rounding and the `other` spans can add
+// Returns the generators of an ellipsoid that holds all that rounding and the `other` duals can add
 // to a point, along the directions of `basis`.
-fn Blur.errors(self, other: [Axis], basis: [Vector]) -> List<Vector> {
+fn Slippage.errors(self, other: [Axis], basis: [Vector]) -> List<Vector> {
   slips = vector.standard_basis(@slips.size)
     .map(each => vector.scaled(each, @slip_along(each)))
     .filter(side => side.any(x => x != 0.0))
 
-  // A span can be far longer than its projection, and mustn't overflow when it's magnified.
+  // A dual can be far longer than its projection, and mustn't overflow when it's magnified.
   others = axis.generators(other).map(each => vector.projected(each, basis))
   rounding =
     padding.around_box(@sums.moves()) + padding.around_box(axis.generators(@outline.leeway))
@@ -203,7 +209,12 @@ fn Blur.errors(self, other: [Axis], basis: [Vector]) -> List<Vector> {
 // Returns a share, of at most 1, by which it's better to grow all round than to magnify the errors.
 // Magnifying spares nothing if every coordinate is blurred by that share. And it does harm if a
 // coordinate is blurred by another's rounding, as when the two slope together in a flat.
-fn Blur.unavoidable_share(self, generators: [Vector], errors: [Vector], basis: [Vector]) -> F64 {
+fn Slippage.unavoidable_share(
+  self,
+  generators: [Vector],
+  errors: [Vector],
+  basis: [Vector],
+) -> F64 {
   var least = 1.0, foreign = 0.0
   for coordinate in vector.standard_basis(@widths.size) {
     within = vector.projected(coordinate, basis)

@@ -50,9 +50,14 @@ pub fn Pair.new(first: Ellipsoid, second: Ellipsoid) -> Pair fails Problem {
   add_parts(second, edit parts, edit leeway, edit widths)
 
   offset = vector.difference(second.center, first.center)
-  span = List.filled_by(offset.size, i => offset[i].abs() + widths[i])
-  if not vector.length(span).is_finite() { fail :overflow }
-  Pair { parts, magnitudes: offset.map(x => x.abs()), offset, widths, leeway }
+  both = Pair { parts, magnitudes: offset.map(x => x.abs()), offset, widths, leeway }
+  if not vector.length(both.overall_widths()).is_finite() { fail :overflow }
+  both
+}
+
+// Returns the distance between the centers plus the reach of both shapes, in each coordinate.
+pub fn Pair.overall_widths(self) -> Vector {
+  List.filled_by(@offset.size, i => @offset[i].abs() + @widths[i])
 }
 
 fn add_parts(
@@ -96,8 +101,8 @@ pub fn Plane.safe_share(self, displacement: [F64]) -> F64 {
 // Looks for a plane whose gap is more than `distance`. If the split's gauge is at most 1, there's
 // none beyond rounding, and its shares lead to points that are about that near.
 pub fn Pair.probe(self, distance: F64) -> Probe fails Problem {
-  blur = @blur()
-  var parts = @parts + [blur.map(side => vector.scaled(side, padding(blur)))]
+  sides = @error_sides()
+  var parts = @parts + [sides.map(side => vector.scaled(side, search_factor(sides)))]
   if distance > 0.0 {
     parts.push(vector.standard_basis(@offset.size).map(each => vector.scaled(each, distance)))
   }
@@ -106,12 +111,13 @@ pub fn Pair.probe(self, distance: F64) -> Probe fails Problem {
     else return Probe { split: none, plane: none }
 
   if not found.upper().is_finite() { fail :overflow }
-  Probe { plane: @measure_plane(found.direction() else [], blur), split: found }
+  Probe { plane: @measure_plane(found.direction() else [], sides), split: found }
 }
 
-// The search allows for more rounding than the measuring does. So a direction that looks better to
-// it really is, and it never chases its own noise.
-fn padding(blur: [Vector]) -> F64 { 1.5 * F64(blur.size).sqrt() }
+// Returns the factor by which a search magnifies the sides of the errors' boxes. The root takes it
+// to their corners, and the rest allows for more rounding than the measuring does. So a direction
+// that looks better to the search really is, and it never chases its own noise.
+fn search_factor(sides: [Vector]) -> F64 { 1.5 * F64(sides.size).sqrt() }
 
 // Returns whether the offset is inside the sum, or the direction is nearly the best for showing
 // that it isn't.
@@ -120,7 +126,7 @@ fn is_settled(found: Split) -> Bool {
 }
 
 // Returns the half-sides of boxes that hold the rounding in `contains` and in measuring a gap.
-fn Pair.blur(self) -> List<Vector> {
+fn Pair.error_sides(self) -> List<Vector> {
   // A long move is as good as a width, or the coordinates' roundings could get too far apart.
   widths = List.filled_by(@widths.size, i => @widths[i] + F64.epsilon() * @magnitudes[i])
   @leeway + Rounding.of_points(@magnitudes, widths, widths.size).moves()
@@ -129,25 +135,25 @@ fn Pair.blur(self) -> List<Vector> {
 // Returns by how much the gap along each unit vector is wider than a search needs, to be sure of
 // finding a plane. It's negative if there's too little room.
 pub fn Pair.spare_gaps(self, directions: [Vector]) -> List<F64> {
-  blur = @blur()
-  directions.map(each => @gap_along(each, blur) - padding(blur) * reach(blur, each))
+  sides = @error_sides()
+  directions.map(each => @gap_along(each, sides) - search_factor(sides) * reach(sides, each))
 }
 
-fn Pair.gap_along(self, direction: [F64], blur: [Vector]) -> F64 {
+fn Pair.gap_along(self, direction: [F64], sides: [Vector]) -> F64 {
   dot(direction, @offset)
     - @parts.sum(part => reach(part, direction))
-    - blur.sum(side => dot(side, direction).abs())
+    - sides.sum(side => dot(side, direction).abs())
 }
 
 // Returns the plane that's perpendicular to a unit vector, if it's between the shapes.
 pub fn Pair.plane_along(self, take direction: Vector) -> Plane? {
-  @measure_plane(direction, @blur())
+  @measure_plane(direction, @error_sides())
 }
 
-fn Pair.measure_plane(self, take direction: Vector, blur: [Vector]) -> Plane? {
+fn Pair.measure_plane(self, take direction: Vector, sides: [Vector]) -> Plane? {
   if direction.size != @offset.size { return none }
 
-  gap = @gap_along(direction, blur)
+  gap = @gap_along(direction, sides)
   if gap > 0.0 and gap.is_finite() and vector.is_finite(direction) {
     Plane { direction, gap }
   } else {

@@ -44,11 +44,11 @@ fn Ellipsoid.rescaled(self, matrix: [Vector]) -> Ellipsoid fails Problem {
 
   // A coordinate with few digits grows by only about its blur, if the rest may grow by that share.
   within = vector.standard_basis(center.size).map(each => vector.projected(each, flat.directions))
-  blurs = within.map(each => reach(along, each))
-  blur = List.filled_by(center.size, i => blurs[i] / (widths[i] + moves[i][i])).max() else 0.0
+  errors = within.map(each => reach(along, each))
+  allowed = List.filled_by(center.size, i => errors[i] / (widths[i] + moves[i][i])).max() else 0.0
   assemble(
     center,
-    padding.with_new_axes(body, along, flat.directions, blur),
+    padding.with_new_axes(body, along, flat.directions, allowed),
     padding.with_new_axes(margin, across, flat.normals, 1.0),
   )
 }

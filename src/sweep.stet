@@ -101,11 +101,11 @@ fn Ellipsoid.within_flat(
   if @normals.is_empty() or other.normals.is_empty() { return none }
 
   reached = try steps.map(step => step.share).max()
-  spans = List.filled_by(displacement.size, i => start.offset[i].abs() + start.widths[i])
-  error = Rounding.of_points(other.center, spans, spans.size)
+  widths = start.overall_widths()
+  error = Rounding.of_points(other.center, widths, widths.size)
 
   // A long move is cut down to the pair's size, or its rounding would count as a dimension.
-  longest = List.filled_by(spans.size, i => displacement[i].abs() / spans[i]).max() else 0.0
+  longest = List.filled_by(widths.size, i => displacement[i].abs() / widths[i]).max() else 0.0
   body =
     axis.generators(@axes + other.axes) + [vector.scaled(displacement, 1.0 / max(longest, 1.0))]
   margin = axis.generators(@normals + other.normals)
