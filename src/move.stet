@@ -38,29 +38,18 @@ pub fn Ellipsoid.moved(self, displacement: [F64]) -> Ellipsoid fails Problem {
 
   claim terminates
 
-  if displacement.size != @dimension() or not vector.is_finite(displacement) {
-    fail :invalid_displacement
-  }
-
+  problem.check_displacement(displacement, @dimension())
   if displacement.all(x => x == 0.0) { return self }
 
   center = List.filled_by(@center.size, i => @center[i] + displacement[i])
   slippage = Slippage(self, displacement, center)
   if not vector.is_finite(slippage.slips) { fail :overflow }
 
-  (body, margin) = (slippage.outline.duals[..@rank()], slippage.outline.duals[@rank()..])
-  is_swamped = @axes.any(each => slippage.swamps(each)) or slippage.leaks(@axes, @normals)
-  basis = if is_swamped {
-    slippage.new_basis(body, margin)
+  (axes, normals) = if slippage.needs_new_flat(@axes, @normals) {
+    slippage.on_new_flat()
   } else {
-    axis.directions(@axes + @normals)
+    slippage.on_same_flat(@axes, @normals)
   }
-
-  // The old axes and normals are no use for a new flat.
-  axes = (if is_swamped { none } else { slippage.scaled(@axes, max_axis_growth) })
-    else slippage.reshaped(body, margin, basis[..@rank()], [], max_axis_growth)
-  normals = (if is_swamped { none } else { slippage.scaled(@normals, max_normal_growth) })
-    else slippage.reshaped(margin, body, basis[@rank()..], axis.directions(axes), max_normal_growth)
 
   assemble(center, axes, normals)
 }
@@ -69,6 +58,7 @@ pub fn Ellipsoid.moved(self, displacement: [F64]) -> Ellipsoid fails Problem {
 type Slippage {
   // The shape before the move, and how far it reaches in each coordinate.
   outline: Outline,
+  rank: Size,
   widths: Vector,
 
   // How far a point can slip in each coordinate, as seen from the center.
@@ -93,15 +83,25 @@ fn Slippage.new(shape: Ellipsoid, displacement: [F64], center: [F64]) -> Slippag
   Slippage {
     sums: Rounding.of_sum(List.filled_by(dimension, i => widths[i] + slips[i])),
     own: Rounding.of_points(places, widths, dimension),
+    rank: shape.rank(),
     outline,
     widths,
     slips,
   }
 }
 
+// These are the duals of the axes, and those of the normals.
+fn Slippage.body(self) -> [Axis] { @outline.duals[..@rank] }
+fn Slippage.margin(self) -> [Axis] { @outline.duals[@rank..] }
+
 // Returns how far a point can slip along a unit vector.
 fn Slippage.slip_along(self, direction: [F64]) -> F64 {
   vector.dot(direction.map(x => x.abs()), @slips)
+}
+
+// Returns whether the flat has to be turned away from whatever loses its digits.
+fn Slippage.needs_new_flat(self, axes: [Axis], normals: [Axis]) -> Bool {
+  axes.any(each => @swamps(each)) or @leaks(axes, normals)
 }
 
 // Returns whether a move leaves a coordinate with next to no digits. Units don't change that.
@@ -133,6 +133,26 @@ fn Slippage.leaks(self, axes: [Axis], normals: [Axis]) -> Bool {
   false
 }
 
+// Returns the padded axes and normals. They keep their directions if they can.
+fn Slippage.on_same_flat(self, axes: [Axis], normals: [Axis]) -> (List<Axis>, List<Axis>) {
+  claim result.0.size == axes.size
+
+  along = @stretched(axes, max_axis_growth) else @reshaped_axes(axis.directions(axes))
+  across =
+    @stretched(normals, max_normal_growth) else @reshaped_normals(axis.directions(normals), along)
+  (along, across)
+}
+
+// Returns padded axes and normals for a flat that's chosen anew, where the old ones are no use.
+fn Slippage.on_new_flat(self) -> (List<Axis>, List<Axis>) {
+  claim result.0.size == @rank
+
+  basis = @new_basis()
+  along = @reshaped_axes(basis[..@rank])
+  across = @reshaped_normals(basis[@rank..], along)
+  (along, across)
+}
+
 // Returns the generators of the axes' shadow on the coordinates that aren't lost.
 fn Slippage.shadow(self, axes: [Axis]) -> List<Vector> {
   axis.generators(axes).map(each => {
@@ -143,13 +163,13 @@ fn Slippage.shadow(self, axes: [Axis]) -> List<Vector> {
 // Returns the directions of the flat that the body's shadow spans, and then its normals, of which
 // each lost coordinate is one. The normals in which the body had some width come first, since they
 // have to make up its rank.
-fn Slippage.new_basis(self, body: [Axis], margin: [Axis]) -> List<Vector> {
+fn Slippage.new_basis(self) -> List<Vector> {
   // The flat may slant by this error, and is thickened to make up for that. So it's just the slips,
   // where a fit would allow several times as much.
   error = Rounding.of_offsets(@widths, @widths.size).plus(@slips)
-  flat = Frame.of(@shadow(body), @shadow(margin), error)
+  flat = Frame.of(@shadow(@body()), @shadow(@margin()), error)
 
-  (along, across) = (axis.generators(body), axis.generators(margin))
+  (along, across) = (axis.generators(@body()), axis.generators(@margin()))
   noise = Rounding.of_sum(@widths)
   flat.directions + (flat.undecided + flat.normals).sorted_by(each => {
     -reach(along, each) / (reach(across, each) + noise.along(each))
@@ -157,12 +177,20 @@ fn Slippage.new_basis(self, body: [Axis], margin: [Axis]) -> List<Vector> {
 }
 
 // Lengthens all the axes by the same share, unless that's more than `max_growth`.
-fn Slippage.scaled(self, axes: [Axis], max_growth: F64) -> List<Axis>? {
+fn Slippage.stretched(self, axes: [Axis], max_growth: F64) -> List<Axis>? {
   share = vector.length(axes.map(each => {
     (@slip_along(each.direction) + @sums.along(each.direction)) / each.radius
   }))
 
   if share <= max_growth { padding.stretched(axes, 1.0 + share) } else { none }
+}
+
+fn Slippage.reshaped_axes(self, basis: [Vector]) -> List<Axis> {
+  @reshaped(@body(), @margin(), basis, [], max_axis_growth)
+}
+
+fn Slippage.reshaped_normals(self, basis: [Vector], axes: [Axis]) -> List<Axis> {
+  @reshaped(@margin(), @body(), basis, axis.directions(axes), max_normal_growth)
 }
 
 // Returns axes in the span of `flat` that hold the `own` duals, wherever rounding and the `other`

@@ -47,3 +47,12 @@ pub fn check_vectors(vectors: [List<F64>], dimension: Size) fails Problem {
     if not each.all(x => x.is_finite()) { fail :not_finite(index) }
   }
 }
+
+pub fn check_displacement(displacement: [F64], dimension: Size) fails Problem {
+  claim succeeds == are_valid([displacement], dimension)
+  claim succeeds or fails :invalid_displacement
+
+  if displacement.size != dimension or not displacement.all(x => x.is_finite()) {
+    fail :invalid_displacement
+  }
+}

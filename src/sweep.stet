@@ -40,10 +40,7 @@ pub fn Ellipsoid.sweep(self, other: Ellipsoid, displacement: [F64]) -> Sweep fai
   claim terminates
 
   if other.dimension() != @dimension() { fail :different_dimensions }
-  if displacement.size != @dimension() or not vector.is_finite(displacement) {
-    fail :invalid_displacement
-  }
-
+  problem.check_displacement(displacement, @dimension())
   if not vector.length(displacement).is_finite() { fail :overflow }
 
   start = Pair(self, other)
