@@ -1,6 +1,6 @@
 // An ellipsoid, which may have fewer dimensions than the space that it's in.
 
-part contact, image, move, nearest, rescale, sweep
+part common_flat, contact, image, move, nearest, rescale, sweep
 
 import math { tau }
 import ./axis { Axis, principal_axes, reach, squared_gauge }

@@ -85,54 +85,6 @@ fn approach(start: Pair, displacement: [F64]) -> List<Step>? fails Problem {
   steps
 }
 
-// Turns the steps' planes until their directions lie in the flat that holds both shapes and the
-// move. Returns none if there's no such flat, or if the hit is across it, from one face to the
-// other.
-fn Ellipsoid.within_flat(
-  self,
-  other: Ellipsoid,
-  displacement: [F64],
-  start: Pair,
-  steps: [Step],
-) -> List<Step>? {
-  if @normals.is_empty() or other.normals.is_empty() { return none }
-
-  reached = try steps.map(step => step.share).max()
-  widths = start.overall_widths()
-  error = Rounding.of_points(other.center, widths, widths.size)
-
-  // A long move is cut down to the pair's size, or its rounding would count as a dimension.
-  longest = List.filled_by(widths.size, i => displacement[i].abs() / widths[i]).max() else 0.0
-  body =
-    axis.generators(@axes + other.axes) + [vector.scaled(displacement, 1.0 / max(longest, 1.0))]
-  margin = axis.generators(@normals + other.normals)
-  if dwarfs(body, margin + error.moves()) { return none }
-
-  flat = Frame.of(body, margin, error)
-  if flat.normals.is_empty() { return none }
-
-  level = steps.filter_map(step => {
-    plane =
-      try start.plane_along(try vector.unit(vector.projected(step.direction, flat.directions)))
-    Step.of(min(plane.safe_share(displacement), reached), plane, displacement)
-  })
-
-  best = try level.max_by(step => step.share)
-  lost = (reached - best.share) * vector.dot(best.direction, displacement)
-  if lost <= 4.0 * (error.along(best.direction) + reach(margin, best.direction)) {
-    level
-  } else {
-    none
-  }
-}
-
-// Returns whether the generators reach far beyond the noise in every direction, so that no flat
-// holds them. That's much quicker to tell than which flat does.
-fn dwarfs(generators: [Vector], noise: [Vector]) -> Bool {
-  equations = Equations(List.filled_by(generators[0].size, i => generators.map(each => each[i])))
-  noise.sum(each => vector.length(equations.heights(each))) < 1e-3
-}
-
 // Backs off from the steps, until one of their planes still leaves room once this shape is moved
 // there. It's then apart from the other, and going back takes it away from that plane. Each try
 // makes the move, since that can pad a thin shape by far more than its rounding.
