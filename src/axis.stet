@@ -125,6 +125,8 @@ pub fn principal_axes(generators: [Vector], take basis: List<Vector>) -> List<Ax
 // This is `principal_axes` for radii that may be any number of digits apart, in a basis that mixes
 // the long axes with the short ones. The axes stay perpendicular to the directions in `fixed`.
 pub fn graded_axes(generators: [Vector], basis: [Vector], fixed: [Vector]) -> List<Axis> {
+  claim result.size == basis.size
+
   var axes = untangled(generators, basis), level = F64.infinity()
   for start in 0..axes.size {
     // Axes that are far shorter than those before them are found again, on their own scale.

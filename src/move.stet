@@ -204,6 +204,8 @@ fn Slippage.reshaped(
   fixed: [Vector],
   max_growth: F64,
 ) -> List<Axis> {
+  claim result.size == flat.size
+
   // Straightening can move the basis a little, so the other duals are measured again after it.
   generators = axis.generators(own)
   var basis = copy flat, axes = List<Axis>()

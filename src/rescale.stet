@@ -19,6 +19,9 @@ fn only_rescales(matrix: [Vector]) -> Bool {
 fn only_picks(row: [F64]) -> Bool { row.all(x => x == 0.0 or x.abs() == 1.0) }
 
 fn Ellipsoid.rescaled(self, matrix: [Vector]) -> Ellipsoid fails Problem {
+  claim succeeds or fails :overflow
+  claim if succeeds { result.center.size == matrix.size }
+
   image = Rescaling(self, matrix)
   flat =
     Frame.of(image.body, image.margin, Rounding.of_points(image.center, image.widths, @dimension()))
