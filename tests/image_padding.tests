@@ -59,7 +59,7 @@ fn expect_images_within_limits(seed: u32) {
     }
 
     image = shape.transform(map.matrix, map.shift)
-    allowance = limits.mix_blur(map, shape)
+    allowance = limits.image_blur(map, shape)
     center = samples.mapped([copy shape.center], map.matrix, map.shift)[0]
     for i, x in center { expect image.center[i].is_near(x, allowance) }
 
@@ -98,7 +98,7 @@ test "an extent is the true one, to within rounding" (seed: u32) {
   map = AffineMap { matrix: [unit(direction)], shift: [0.0] }
   (middle, reach) = (math.exact_dot(map.matrix[0], shape.center), map.reach(shape.axes, [1.0]))
   (low, high) = shape.extent(direction)
-  limit = 4.0 * limits.mix_blur(map, shape)
+  limit = 4.0 * limits.image_blur(map, shape)
   expect middle - reach - limit <= low <= middle - reach
   expect middle + reach <= high <= middle + reach + limit
 }

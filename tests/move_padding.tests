@@ -204,7 +204,7 @@ test "a move that leaves some digits grows the other ranges by a few roundings t
         * (10.0).pow(-[2.0, 8.0][rng.below(2)] * rng.float())
     })
 
-    // These are README.md's `e` and `q`.
+    // These are README.md's `slip` and `slip_share`.
     rounding = List.filled_by(before.size, i => {
       size = (shape.center[i] + displacement[i]).abs() + before[i]
       if displacement[i] == 0.0 { 0.0 } else { F64.epsilon() * size }

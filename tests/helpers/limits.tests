@@ -5,8 +5,8 @@ import math
 import ./geometry { longest_radius, widths, worst_share }
 import ./maps { AffineMap }
 
-// This is README.md's `e`.
-pub fn mix_blur(map: AffineMap, shape: Ellipsoid) -> F64 {
+// This is README.md's `image_blur`.
+pub fn image_blur(map: AffineMap, shape: Ellipsoid) -> F64 {
   sizes = shape.center.map(x => x.abs() + longest_radius(shape))
   var largest = 0.0, stretch = 0.0
   for i, row in map.matrix {
@@ -19,7 +19,7 @@ pub fn mix_blur(map: AffineMap, shape: Ellipsoid) -> F64 {
   m * (2e-15 * (m + n) * largest + stretch * thickness)
 }
 
-// These are README.md's `b` for each coordinate of an image that keeps its scales, and its `s`.
+// These are README.md's `scale_blur` for each coordinate of the image, and its `scale_share`.
 pub fn scale_limits(map: AffineMap, shape: Ellipsoid, image: Ellipsoid) -> (List<F64>, F64) {
   n = shape.dimension()
   (along, across) = (widths(shape.axes, n), widths(shape.normals, n))
@@ -32,7 +32,7 @@ pub fn scale_limits(map: AffineMap, shape: Ellipsoid, image: Ellipsoid) -> (List
   (after, share)
 }
 
-// Returns README.md's `b` for each coordinate.
+// Returns README.md's `move_blur` for each coordinate.
 pub fn move_blurs(shape: Ellipsoid, moved: Ellipsoid) -> List<F64> {
   n = shape.dimension()
   reaches = widths(shape.axes + shape.normals, n)

@@ -60,7 +60,7 @@ pub data Twins {
   center: List<F64>,
   half_axes: Points,
 
-  // This is README.md's `b`, for shapes whose coordinates are alike.
+  // This is README.md's `pair_blur`, for shapes whose coordinates are alike.
   blur: F64,
 }
 
